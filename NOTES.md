@@ -1,0 +1,21 @@
+# Notes
+
+## Open questions about the spec
+- **Is an unchecked square a fault?** The spec lists it with the other faults, so it counts as one,
+  and makes the exit code 1. British and barred grids have such squares on purpose.
+- **Which area is the cut-off one?** The largest area counts as the grid, and each of the others is
+  reported. Of two that tie, the one that begins first in reading order is the grid.
+- **What of a bar at the edge or beside a black square?** The spec puts a bar between two lettered
+  squares, so the file is refused. Such a bar is likely to be a slip for one that was meant elsewhere.
+
+## Rules that must always hold
+1. Every word of two or more letters is listed once, whole, and never runs through a black square or
+   a bar.
+2. The numbers are the ones that a solver will see: 1, 2, 3 in reading order, only on squares that
+   begin an entry, and one number for a square that begins two.
+3. A black square or a bar is reported exactly when it has no partner after a half turn.
+4. A letter that can't be reached from the rest, without crossing a black square or a bar, is always
+   reported, and a connected grid never is.
+5. Every answer that's used more than once is reported with all its uses, across or down.
+6. A letter is reported as unchecked exactly when it lacks an across word or a down word.
+7. A grid with a fault never passes, and a file that can't be understood is refused, not guessed at.
