@@ -1,0 +1,7 @@
+# Crossword Grid Auditor
+
+`crossword-audit FILE` reads a filled crossword grid.
+
+## Writing a grid
+Write one row on each line of a UTF-8 text file, with a letter for each white square and `#` for each
+black one. Case, spaces, tabs and blank lines don't matter.

@@ -1,0 +1,34 @@
+// These tests run the real main on a simulated machine.
+import server/scenarios { CommandResult, run_command, start_command }
+
+fn with_grid(text: Str, scene: fn()) {
+  scenarios.run(main, autostart: false, files: [("grid.txt", text)], scene)
+}
+
+test "reads a file or standard input" with scenarios {
+  with_grid("CAT\nARE\n", () => {
+    expect run_command("grid.txt") == CommandResult { stdout: "2 rows, 3 columns\n" }
+    expect run_command("-", input: "CAT\nARE\n") == run_command("grid.txt")
+  })
+}
+
+test "input that can't be read exits with 2, and prints no report" with scenarios {
+  with_grid("CAT\nAR\n", () => {
+    expect run_command("grid.txt") == CommandResult {
+      exit_code: 2,
+      stderr: "crossword-audit: line 2: this row has 2 squares, but the first has 3\n",
+    }
+
+    expect run_command("x")
+      == CommandResult { exit_code: 2, stderr: "crossword-audit: \"x\": no such file or folder\n" }
+    expect run_command("").exit_code == 2
+  })
+}
+
+test "a reader that goes away ends the tool with 141" with scenarios {
+  with_grid("CAT\nARE\n", () => {
+    process = start_command("grid.txt")
+    process.close_output()
+    expect process.wait_for_exit(1m) == 141
+  })
+}

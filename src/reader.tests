@@ -1,0 +1,49 @@
+import tasks
+
+fn refusal(input: [u8]) -> Text {
+  _ = read_grid(input) catch problem { return problem.message() }
+  "accepted"
+}
+
+test "reads letters and black squares" {
+  grid = read_grid("AB#\n#CD\n")
+  expect (grid.height(), grid.width) == (2, 3)
+  expect grid.rows[0].map(square => square.letter) == [some('A'), some('B'), none]
+  expect grid.rows[1].map(square => square.letter) == [none, some('C'), some('D')]
+}
+
+test "case, spacing, blank lines and line endings don't matter" {
+  input = each("ab\ncd", " A B \n\tC\tD", "\nAB\n \nCD\n\n", "\u{feff}AB\r\nCD\r\n")
+  expect read_grid(input) == read_grid("AB\nCD\n")
+}
+
+test "an accented letter fills one square, however it was typed" {
+  expect read_grid("e\u{301}ж") == read_grid("ÉЖ")
+  expect read_grid("ÉЖ").width == 2
+}
+
+test "a file with no letters is refused" {
+  expect refusal(each("", " \n\n", "##\n##")) == "the grid has no letters"
+}
+
+test "a mistake is refused with its line" {
+  expect refusal("AB\n\nC") == "line 3: this row has 1 square, but the first has 2"
+  expect refusal("AB\nCDE") == "line 2: this row has 3 squares, but the first has 2"
+  expect refusal(['A', '\n', 0xc9]) == "line 2: the text isn't UTF-8"
+}
+
+test "an unfilled square or a stray character is refused with its position" {
+  (character, shown) = each((".", "'.'"), ("?", "'?'"), ("7", "'7'"), ("\u{1b}", "U+001B"))
+  expect refusal("ABC\nÉ {character}F")
+    == "line 2, character 3: expected a letter or # for a black square, but found {shown}"
+}
+
+test "damaged input is read or refused" (position: u16, new_byte: u8?) {
+  var input = copy "AB#\r\né D E\n\n#FG\n".bytes
+  index = Int(position) % input.size
+  if new_byte is some(byte) { input[index] = byte } else { input.truncate(index) }
+  _ = tasks.isolated(
+    limits: tasks.Limits { cpu: :total(1s), memory: 1 << 28 },
+    () => refusal(input).size,
+  )
+}
