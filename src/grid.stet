@@ -1,5 +1,7 @@
 // A filled crossword grid, and the ways to move around in it.
 
+pub type Direction = across | down
+
 // Rows and columns count from 0 here, and from 1 when they're shown. A place may be off the grid.
 pub data Place { row: Int, column: Int }
 
@@ -7,10 +9,39 @@ pub Place is Shown {
   fn text(self) -> Text { "row {@row + 1}, column {@column + 1}" }
 }
 
+pub fn Place.next(self, direction: Direction) -> Place {
+  match direction {
+    :across => Place { row: @row, column: @column + 1 }
+    :down => Place { row: @row + 1, column: @column }
+  }
+}
+
 // A square with no letter is black.
-pub data Square { letter: Char? }
+pub data Square { letter: Char?, has_bar_right: Bool = false, has_bar_below: Bool = false }
+
+pub fn Square.has_bar_after(self, direction: Direction) -> Bool {
+  match direction {
+    :across => @has_bar_right
+    :down => @has_bar_below
+  }
+}
 
 pub data Grid { width: Size, rows: List<List<Square>> }
   where every squares in rows { squares.size == width }
 
 pub fn Grid.height(self) -> Size { @rows.size }
+
+pub fn Grid.contains(self, place: Place) -> Bool {
+  0 <= place.row < @height() and 0 <= place.column < @width
+}
+
+// Returns none for a black square, and for a place that's off the grid.
+pub fn Grid.letter(self, place: Place) -> Char? {
+  if @contains(place) { @rows[place.row][place.column].letter } else { none }
+}
+
+pub fn Grid.has_letter(self, place: Place) -> Bool { @letter(place) is not none }
+
+pub fn Grid.has_bar_after(self, place: Place, direction: Direction) -> Bool {
+  @contains(place) and @rows[place.row][place.column].has_bar_after(direction)
+}

@@ -12,6 +12,7 @@ const exit_output_lost: u8 = 3
 
 // Numbers a filled crossword grid, and audits it.
 // Write a row on each line, with a letter for each white square and # for each black one.
+// After a letter, | is a bar on its right, and _ is a bar below it.
 data Options {
   file: cli.FileOrDash,  // the grid, or - for standard input
 }

@@ -1,6 +1,6 @@
 // Reads a grid from its text. README.md describes the format.
 import unicode
-import ./grid { Grid, Square }
+import ./grid { Direction, Grid, Place, Square }
 
 // Lines and characters count from 1, as in an editor.
 pub data Position { line: Int, character: Int }
@@ -10,6 +10,11 @@ pub type Problem =
   | not_utf8(line: Int)
   | unknown_character(Position, Char)
   | uneven_row(line: Int, squares: Int, expected: Int)
+  | misplaced_bar(Position)
+  | repeated_bar(Position)
+
+// A bar as it was written. It can only be checked once the squares on both its sides are read.
+data BarMark { after: Place, direction: Direction, position: Position }
 
 Position is Shown {
   fn text(self) -> Text { "line {@line}, character {@character}" }
@@ -19,10 +24,11 @@ pub fn Problem.message(self) -> Text {
   match self {
     :no_letters => "the grid has no letters"
     :not_utf8(line) => "line {line}: the text isn't UTF-8"
-    :unknown_character(position, found) =>
-      "{position}: expected a letter or # for a black square, but found {describe(found)}"
+    :unknown_character(position, found) => "{position}: expected a letter, # for a black square, or | or _ for a bar, but found {describe(found)}"
     :uneven_row(line, squares, expected) =>
       "line {line}: this row has {squares.with_noun("square")}, but the first has {expected}"
+    :misplaced_bar(position) => "{position}: a bar has to lie between two letters"
+    :repeated_bar(position) => "{position}: this bar is written twice"
   }
 }
 
@@ -32,10 +38,10 @@ fn describe(character: Char) -> Text {
 }
 
 pub fn read_grid(input: [u8]) -> Grid {
-  var rows = List<List<Square>>()
+  var rows = List<List<Square>>(), bars = List<BarMark>()
   for index, text in decode(input).lines() {
     line = index + 1
-    squares = read_row(text, line)
+    squares = read_row(text, line, rows.size, edit bars)
     if squares.is_empty() { continue }
     if rows.first() is some(first) and squares.size != first.size {
       fail Problem.uneven_row(line, squares.size, first.size)
@@ -45,7 +51,22 @@ pub fn read_grid(input: [u8]) -> Grid {
   }
 
   if not rows.any(row => row.any(square => square.letter is not none)) { fail Problem.no_letters }
-  Grid { width: rows[0].size, rows }
+  var grid = Grid { width: rows[0].size, rows }
+  for bar in bars { add_bar(edit grid, bar) }
+  grid
+}
+
+fn add_bar(edit grid: Grid, bar: BarMark) {
+  if not grid.has_letter(bar.after) or not grid.has_letter(bar.after.next(bar.direction)) {
+    fail Problem.misplaced_bar(bar.position)
+  }
+
+  if grid.has_bar_after(bar.after, bar.direction) { fail Problem.repeated_bar(bar.position) }
+  edit square = grid.rows[bar.after.row][bar.after.column]
+  match bar.direction {
+    :across => square.has_bar_right = true
+    :down => square.has_bar_below = true
+  }
 }
 
 // The text is normalized, so that a letter and an accent that was typed after it fill one square.
@@ -56,12 +77,16 @@ fn decode(input: [u8]) -> Text {
   fail Problem.not_utf8(index + 1)
 }
 
-fn read_row(text: Str, line: Int) -> List<Square> {
+// Returns the line's squares, and adds its bars to `bars`.
+fn read_row(text: Str, line: Int, row: Int, edit bars: List<BarMark>) -> List<Square> {
   var squares = List<Square>()
   for index, character in text.char_list() {
     position = Position { line, character: index + 1 }
+    latest = Place { row, column: squares.size - 1 }
     match character {
       ' ' | '\t' => {}
+      '|' => bars.push(BarMark { after: latest, direction: :across, position })
+      '_' => bars.push(BarMark { after: latest, direction: :down, position })
       '#' => squares.push(Square { letter: none })
       _ if unicode.is_letter(character) =>
         squares.push(Square { letter: unicode.upper_char(character) })

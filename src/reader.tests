@@ -35,11 +35,39 @@ test "a mistake is refused with its line" {
 test "an unfilled square or a stray character is refused with its position" {
   (character, shown) = each((".", "'.'"), ("?", "'?'"), ("7", "'7'"), ("\u{1b}", "U+001B"))
   expect refusal("ABC\nÉ {character}F")
-    == "line 2, character 3: expected a letter or # for a black square, but found {shown}"
+    == "line 2, character 3: expected a letter, # for a black square, or | or _ for a bar, "
+      + "but found {shown}"
+}
+
+test "a bar belongs to the letter before it" {
+  grid = read_grid(each("A_|B C\nD E|F", "A|_BC\nDE|F", "A _ | B C\n\nD E | F"))
+  expect grid.rows.map(row => row.map(square => square.has_bar_right))
+    == [[true, false, false], [false, true, false]]
+  expect grid.rows.map(row => row.map(square => square.has_bar_below))
+    == [[true, false, false], [false, false, false]]
+}
+
+test "a bar at an edge or beside a black square is refused" {
+  (input, position) = each(
+    ("|AB\nCD", "line 1, character 1"),
+    ("AB|\nCD", "line 1, character 3"),
+    ("AB\nC_D", "line 2, character 2"),
+    ("AB\n_\nCD", "line 2, character 1"),
+    ("A|#\nCD", "line 1, character 2"),
+    ("#|B\nCD", "line 1, character 2"),
+    ("A_B\n#D", "line 1, character 2"),
+    ("#_B\nCD", "line 1, character 2"),
+  )
+
+  expect refusal(input) == "{position}: a bar has to lie between two letters"
+}
+
+test "a bar that's written twice is refused" {
+  expect refusal(each("A||B\nCD", "A__B\nCD")) == "line 1, character 3: this bar is written twice"
 }
 
 test "damaged input is read or refused" (position: u16, new_byte: u8?) {
-  var input = copy "AB#\r\né D E\n\n#FG\n".bytes
+  var input = copy "A_B#\r\né D_|E\n\n#FG\n".bytes
   index = Int(position) % input.size
   if new_byte is some(byte) { input[index] = byte } else { input.truncate(index) }
   _ = tasks.isolated(
