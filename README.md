@@ -1,6 +1,6 @@
 # Crossword Grid Auditor
 
-`crossword-audit FILE` reads a filled crossword grid.
+`crossword-audit FILE` numbers a filled crossword grid, and lists its entries.
 
 ## Writing a grid
 Write one row on each line of a UTF-8 text file, with a letter for each white square and `#` for each

@@ -1,4 +1,5 @@
 // A filled crossword grid, and the ways to move around in it.
+import ./terms { is_in_reading_order }
 
 pub type Direction = across | down
 
@@ -13,6 +14,13 @@ pub fn Place.next(self, direction: Direction) -> Place {
   match direction {
     :across => Place { row: @row, column: @column + 1 }
     :down => Place { row: @row + 1, column: @column }
+  }
+}
+
+pub fn Place.previous(self, direction: Direction) -> Place {
+  match direction {
+    :across => Place { row: @row, column: @column - 1 }
+    :down => Place { row: @row - 1, column: @column }
   }
 }
 
@@ -44,4 +52,39 @@ pub fn Grid.has_letter(self, place: Place) -> Bool { @letter(place) is not none 
 
 pub fn Grid.has_bar_after(self, place: Place, direction: Direction) -> Bool {
   @contains(place) and @rows[place.row][place.column].has_bar_after(direction)
+}
+
+// Whether a word runs on from this square to the next. Entries, checking and connection all go by
+// this, which is what makes a bar count as much as a black square.
+pub fn Grid.joins_next(self, place: Place, direction: Direction) -> Bool {
+  @has_letter(place) and @has_letter(place.next(direction)) and not @has_bar_after(place, direction)
+}
+
+pub fn Grid.joins_previous(self, place: Place, direction: Direction) -> Bool {
+  @joins_next(place.previous(direction), direction)
+}
+
+pub fn Grid.places(self) -> List<Place> {
+  claim every place: Place { result.has(place) == @contains(place) }
+  claim is_in_reading_order(result)
+
+  var places = List<Place>()
+  for row in 0..@height() {
+    invariant every place: Place { places.has(place) == (@contains(place) and place.row < row) }
+    invariant is_in_reading_order(places)
+
+    for column in 0..@width {
+      invariant every place: Place {
+        places.has(place)
+          == (@contains(place)
+            and (place.row < row or (place.row == row and place.column < column)))
+      }
+
+      invariant is_in_reading_order(places)
+
+      places.push(Place { row, column })
+    }
+  }
+
+  places
 }

@@ -4,7 +4,9 @@
 import cli
 import io
 import system
+import ./audit
 import ./reader
+import ./report
 
 const exit_passed: u8 = 0
 const exit_bad_input: u8 = 2
@@ -33,8 +35,8 @@ fn main() -> u8 {
     return report_error(exit_bad_input, problem.message())
   }
 
-  report = "{grid.height().with_noun("row")}, {grid.width.with_noun("column")}\n"
-  io.with_stdout(print => print(report)) catch e {
+  findings = audit.audit(grid)
+  io.with_stdout(print => print(report.render(findings))) catch e {
     return report_error(exit_output_lost, "the report is incomplete: {e}")
   }
 

@@ -6,8 +6,20 @@ fn with_grid(text: Str, scene: fn()) {
 }
 
 test "reads a file or standard input" with scenarios {
+  expected = """
+    Across
+      1  CAT  (3)  row 1, column 1
+      4  ARE  (3)  row 2, column 1
+
+    Down
+      1  CA  (2)  row 1, column 1
+      2  AR  (2)  row 1, column 2
+      3  TE  (2)  row 1, column 3
+
+    """
+
   with_grid("CAT\nARE\n", () => {
-    expect run_command("grid.txt") == CommandResult { stdout: "2 rows, 3 columns\n" }
+    expect run_command("grid.txt") == CommandResult { stdout: expected }
     expect run_command("-", input: "CAT\nARE\n") == run_command("grid.txt")
   })
 }

@@ -1,0 +1,53 @@
+// The spec's terms, for claims to use. They read the grid's fields directly, and call none of the
+// code that they judge, so that one slip can't change both.
+import ./grid { Direction, Grid, Place }
+
+pub spec fn is_white(grid: Grid, row: Int, column: Int) -> Bool {
+  0 <= row < grid.rows.size
+    and 0 <= column < grid.width
+    and grid.rows[row][column].letter is not none
+}
+
+// Whether a word runs from this square into the next, with no edge, black square or bar to end it.
+pub spec fn runs_on(grid: Grid, row: Int, column: Int, direction: Direction) -> Bool {
+  is_white(grid, row, column) and match direction {
+    :across => is_white(grid, row, column + 1) and not grid.rows[row][column].has_bar_right
+    :down => is_white(grid, row + 1, column) and not grid.rows[row][column].has_bar_below
+  }
+}
+
+// The same, for the square that's `steps` further along from `start`.
+pub spec fn runs_on_from(grid: Grid, start: Place, direction: Direction, steps: Int) -> Bool {
+  match direction {
+    :across => runs_on(grid, start.row, start.column + steps, :across)
+    :down => runs_on(grid, start.row + steps, start.column, :down)
+  }
+}
+
+pub spec fn begins_word(grid: Grid, place: Place, direction: Direction) -> Bool {
+  runs_on_from(grid, place, direction, 0) and not runs_on_from(grid, place, direction, -1)
+}
+
+// Whether these are the letters from `start` up to the first edge, black square or bar.
+pub spec fn spells(grid: Grid, start: Place, direction: Direction, letters: [Char]) -> Bool {
+  (every i in 0..letters.size { letter_from(grid, start, direction, i) == letters[i] })
+    and (every i in 0..letters.size - 1 { runs_on_from(grid, start, direction, i) })
+    and not runs_on_from(grid, start, direction, letters.size - 1)
+}
+
+pub spec fn letter_from(grid: Grid, start: Place, direction: Direction, steps: Int) -> Char? {
+  row = if direction is :down { start.row + steps } else { start.row }
+  column = if direction is :across { start.column + steps } else { start.column }
+  if is_white(grid, row, column) { grid.rows[row][column].letter } else { none }
+}
+
+pub spec fn reads_before(a: Place, b: Place) -> Bool {
+  a.row < b.row or (a.row == b.row and a.column < b.column)
+}
+
+// This also means that no place is listed twice.
+pub spec fn is_in_reading_order(places: [Place]) -> Bool {
+  every j in 0..places.size {
+    every i in 0..j { reads_before(places[i], places[j]) }
+  }
+}
