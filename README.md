@@ -1,6 +1,6 @@
 # Crossword Grid Auditor
 
-`crossword-audit FILE` numbers a filled crossword grid, and lists its entries.
+`crossword-audit FILE` numbers a filled crossword grid, lists its entries and audits it.
 
 ## Writing a grid
 Write one row on each line of a UTF-8 text file, with a letter for each white square and `#` for each

@@ -1,9 +1,26 @@
 // Gathers all that there is to say about a grid.
-import ./grid { Grid }
+import ./grid { Grid, Place }
 import ./numbering { Entry }
+import ./symmetry
 
-pub data Audit { across: List<Entry>, down: List<Entry> }
+pub data Audit {
+  across: List<Entry>,
+  down: List<Entry>,
+  unmatched_black_squares: List<Place>,
+  unmatched_bars_right: List<Place>,
+  unmatched_bars_below: List<Place>,
+}
 
 pub fn audit(grid: Grid) -> Audit {
-  Audit { across: numbering.entries(grid, :across), down: numbering.entries(grid, :down) }
+  Audit {
+    across: numbering.entries(grid, :across),
+    down: numbering.entries(grid, :down),
+    unmatched_black_squares: symmetry.unmatched_black_squares(grid),
+    unmatched_bars_right: symmetry.unmatched_bars(grid, :across),
+    unmatched_bars_below: symmetry.unmatched_bars(grid, :down),
+  }
+}
+
+pub fn Audit.fault_count(self) -> Int {
+  @unmatched_black_squares.size + @unmatched_bars_right.size + @unmatched_bars_below.size
 }

@@ -9,6 +9,7 @@ import ./reader
 import ./report
 
 const exit_passed: u8 = 0
+const exit_has_faults: u8 = 1
 const exit_bad_input: u8 = 2
 const exit_output_lost: u8 = 3
 
@@ -36,9 +37,9 @@ fn main() -> u8 {
   }
 
   findings = audit.audit(grid)
-  io.with_stdout(print => print(report.render(findings))) catch e {
+  io.with_stdout(print => print(report.render(grid, findings))) catch e {
     return report_error(exit_output_lost, "the report is incomplete: {e}")
   }
 
-  exit_passed
+  if findings.fault_count() == 0 { exit_passed } else { exit_has_faults }
 }

@@ -16,12 +16,37 @@ test "reads a file or standard input" with scenarios {
       2  AR  (2)  row 1, column 2
       3  TE  (2)  row 1, column 3
 
+    Symmetry: ok
+
+    No faults found.
+
     """
 
   with_grid("CAT\nARE\n", () => {
     expect run_command("grid.txt") == CommandResult { stdout: expected }
     expect run_command("-", input: "CAT\nARE\n") == run_command("grid.txt")
   })
+}
+
+// Expects the grid to fail its audit, with these whole lines in the report.
+fn expect_faults(grid: Str, lines: Str) {
+  with_grid(grid, () => {
+    outcome = run_command("grid.txt")
+    expect (outcome.exit_code, outcome.stderr) == (1, "")
+    expect outcome.stdout.contains("\n{lines}\n")
+  })
+}
+
+test "broken symmetry is reported with both ends of the half turn" with scenarios {
+  expect_faults(
+    "# A B C\nD E_F G\nH I|J K\nL M N O",
+    """
+      Symmetry: 3 faults
+        the black square at row 1, column 1 has no partner at row 4, column 4
+        the bar right of row 3, column 2 has no partner right of row 2, column 2
+        the bar below row 2, column 2 has no partner below row 2, column 3
+      """,
+  )
 }
 
 test "input that can't be read exits with 2, and prints no report" with scenarios {

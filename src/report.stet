@@ -1,11 +1,21 @@
 // Writes an audit out for a person to read.
 import unicode
 import ./audit { Audit }
+import ./grid { Direction, Grid, Place }
 import ./numbering { Entry }
+import ./symmetry
 
-pub fn render(audit: Audit) -> Text {
-  sections: List<Text> = [entry_list("Across", audit.across), entry_list("Down", audit.down)]
-  sections.join("\n")
+pub fn render(grid: Grid, audit: Audit) -> Text {
+  checks: List<Text> = [check_result("Symmetry", symmetry_faults(grid, audit))]
+
+  parts: List<Text> = [
+    entry_list("Across", audit.across),
+    entry_list("Down", audit.down),
+    checks.join(""),
+    verdict(audit.fault_count()),
+  ]
+
+  parts.join("\n")
 }
 
 fn entry_list(title: Str, entries: [Entry]) -> Text {
@@ -16,6 +26,34 @@ fn entry_list(title: Str, entries: [Entry]) -> Text {
 
 fn entry_row(entry: Entry) -> List<Text> {
   ["{entry.number}", entry.word(), "({entry.answer.size})", "{entry.start}"]
+}
+
+fn symmetry_faults(grid: Grid, audit: Audit) -> List<Text> {
+  audit.unmatched_black_squares.map(place => unmatched_black_square(grid, place))
+    + audit.unmatched_bars_right.map(place => unmatched_bar(grid, place, :across))
+    + audit.unmatched_bars_below.map(place => unmatched_bar(grid, place, :down))
+}
+
+fn unmatched_black_square(grid: Grid, place: Place) -> Text {
+  "the black square at {place} has no partner at {symmetry.turn(grid, place)}"
+}
+
+fn unmatched_bar(grid: Grid, place: Place, direction: Direction) -> Text {
+  side = match direction {
+    :across => "right of"
+    :down => "below"
+  }
+
+  "the bar {side} {place} has no partner {side} {symmetry.turn_bar(grid, place, direction)}"
+}
+
+fn check_result(title: Str, faults: [Text]) -> Text {
+  outcome = if faults.is_empty() { "ok" } else { faults.size.with_noun("fault") }
+  section("{title}: {outcome}", faults)
+}
+
+fn verdict(fault_count: Int) -> Text {
+  if fault_count == 0 { "No faults found.\n" } else { "{fault_count.with_noun("fault")} found.\n" }
 }
 
 fn section(title: Str, lines: [Text]) -> Text {

@@ -51,3 +51,30 @@ pub spec fn is_in_reading_order(places: [Place]) -> Bool {
     every i in 0..j { reads_before(places[i], places[j]) }
   }
 }
+
+pub spec fn is_black(grid: Grid, row: Int, column: Int) -> Bool {
+  0 <= row < grid.rows.size and 0 <= column < grid.width and not is_white(grid, row, column)
+}
+
+pub spec fn is_barred(grid: Grid, row: Int, column: Int, direction: Direction) -> Bool {
+  0 <= row < grid.rows.size and 0 <= column < grid.width and match direction {
+    :across => grid.rows[row][column].has_bar_right
+    :down => grid.rows[row][column].has_bar_below
+  }
+}
+
+pub spec fn is_unmatched_black(grid: Grid, place: Place) -> Bool {
+  is_black(grid, place.row, place.column)
+    and not is_black(grid, grid.rows.size - 1 - place.row, grid.width - 1 - place.column)
+}
+
+// A half turn takes a bar on a square's right to the opposite square's left, and one below to
+// above.
+pub spec fn is_unmatched_bar(grid: Grid, place: Place, direction: Direction) -> Bool {
+  row = grid.rows.size - 1 - place.row
+  column = grid.width - 1 - place.column
+  is_barred(grid, place.row, place.column, direction) and not match direction {
+    :across => is_barred(grid, row, column - 1, :across)
+    :down => is_barred(grid, row - 1, column, :down)
+  }
+}
