@@ -1,4 +1,5 @@
 // Gathers all that there is to say about a grid.
+import ./connection
 import ./grid { Grid, Place }
 import ./numbering { Entry }
 import ./symmetry
@@ -9,6 +10,7 @@ pub data Audit {
   unmatched_black_squares: List<Place>,
   unmatched_bars_right: List<Place>,
   unmatched_bars_below: List<Place>,
+  cut_off_areas: List<List<Place>>,
 }
 
 pub fn audit(grid: Grid) -> Audit {
@@ -18,9 +20,13 @@ pub fn audit(grid: Grid) -> Audit {
     unmatched_black_squares: symmetry.unmatched_black_squares(grid),
     unmatched_bars_right: symmetry.unmatched_bars(grid, :across),
     unmatched_bars_below: symmetry.unmatched_bars(grid, :down),
+    cut_off_areas: connection.cut_off_areas(grid),
   }
 }
 
 pub fn Audit.fault_count(self) -> Int {
-  @unmatched_black_squares.size + @unmatched_bars_right.size + @unmatched_bars_below.size
+  @unmatched_black_squares.size
+    + @unmatched_bars_right.size
+    + @unmatched_bars_below.size
+    + @cut_off_areas.size
 }

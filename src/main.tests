@@ -17,6 +17,7 @@ test "reads a file or standard input" with scenarios {
       3  TE  (2)  row 1, column 3
 
     Symmetry: ok
+    Connection: ok
 
     No faults found.
 
@@ -45,6 +46,17 @@ test "broken symmetry is reported with both ends of the half turn" with scenario
         the black square at row 1, column 1 has no partner at row 4, column 4
         the bar right of row 3, column 2 has no partner right of row 2, column 2
         the bar below row 2, column 2 has no partner below row 2, column 3
+      """,
+  )
+}
+
+test "a cut-off area is reported with all its squares" with scenarios {
+  expect_faults(
+    "A # B # C D\nE F G|H I J\n# # # K L M\nN # O P Q R",
+    """
+      Connection: 2 faults
+        an area of 5 squares is cut off at row 1, column 1; row 1, column 3; row 2, columns 1-3
+        an area of 1 square is cut off at row 4, column 1
       """,
   )
 }

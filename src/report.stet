@@ -6,7 +6,10 @@ import ./numbering { Entry }
 import ./symmetry
 
 pub fn render(grid: Grid, audit: Audit) -> Text {
-  checks: List<Text> = [check_result("Symmetry", symmetry_faults(grid, audit))]
+  checks: List<Text> = [
+    check_result("Symmetry", symmetry_faults(grid, audit)),
+    check_result("Connection", audit.cut_off_areas.map(cut_off_area)),
+  ]
 
   parts: List<Text> = [
     entry_list("Across", audit.across),
@@ -45,6 +48,24 @@ fn unmatched_bar(grid: Grid, place: Place, direction: Direction) -> Text {
   }
 
   "the bar {side} {place} has no partner {side} {symmetry.turn_bar(grid, place, direction)}"
+}
+
+// Gives the area's squares a row at a time, as in "row 1, columns 2-4; row 2, column 4".
+fn cut_off_area(area: List<Place>) -> Text {
+  places = area.sorted_by(place => (place.row, place.column))
+  var runs = List<Text>(), first = 0
+  for index, place in places {
+    if places.get(index + 1) == place.next(:across) { continue }
+    runs.push(run_of_squares(places[first], place))
+    first = index + 1
+  }
+
+  "an area of {area.size.with_noun("square")} is cut off at {runs.join("; ")}"
+}
+
+fn run_of_squares(first: Place, last: Place) -> Text {
+  if first == last { return "{first}" }
+  "row {first.row + 1}, columns {first.column + 1}-{last.column + 1}"
 }
 
 fn check_result(title: Str, faults: [Text]) -> Text {

@@ -78,3 +78,29 @@ pub spec fn is_unmatched_bar(grid: Grid, place: Place, direction: Direction) -> 
     :down => is_barred(grid, row - 1, column, :down)
   }
 }
+
+// Whether two squares are side by side in a word.
+pub spec fn are_linked(grid: Grid, a: Place, b: Place) -> Bool {
+  is_followed_by(grid, a, b) or is_followed_by(grid, b, a)
+}
+
+spec fn is_followed_by(grid: Grid, a: Place, b: Place) -> Bool {
+  (b.row == a.row and b.column == a.column + 1 and runs_on(grid, a.row, a.column, :across))
+    or (b.row == a.row + 1 and b.column == a.column and runs_on(grid, a.row, a.column, :down))
+}
+
+// Each square but the first is linked to an earlier one, so there's a way from any to any other.
+pub spec fn is_connected(grid: Grid, area: [Place]) -> Bool {
+  area.size > 0 and every j in 1..area.size {
+    any i in 0..j { are_linked(grid, area[i], area[j]) }
+  }
+}
+
+// Whether no word leads out of an area.
+pub spec fn is_sealed(grid: Grid, area: [Place]) -> Bool {
+  every inside in area {
+    every other: Place {
+      if are_linked(grid, inside, other) { area.has(other) }
+    }
+  }
+}

@@ -1,0 +1,115 @@
+// Finds the letters that black squares and bars cut off from the rest of a grid.
+import graph
+import ./grid { Direction, Grid, Place }
+import ./terms { are_linked, is_connected, is_sealed, is_white }
+
+// Returns every area but the largest. Of two that tie, the earlier one counts as larger.
+pub fn cut_off_areas(grid: Grid) -> List<List<Place>> {
+  spec all = areas(grid)
+  claim if all.size == 0 {
+    result.size == 0
+  } else {
+    any main in 0..all.size {
+      result == all.without(main) and every area in all { area.size <= all[main].size }
+    }
+  }
+
+  var found = areas(grid)
+  if found.find_max_by(area => area.size) is some(largest) { found.remove(largest) }
+  found
+}
+
+// Divides the letters into areas, which are listed in the reading order of their first squares.
+pub fn areas(grid: Grid) -> List<List<Place>> {
+  // Each letter is in exactly one area.
+  claim every place: Place {
+    result.any(area => area.has(place)) == is_white(grid, place.row, place.column)
+  }
+
+  claim every j in 0..result.size {
+    every i in 0..j {
+      every place in result[j] { not result[i].has(place) }
+    }
+  }
+
+  // There's a way between any two squares of an area, and no way out of it.
+  claim every area in result { is_connected(grid, area) and is_sealed(grid, area) }
+
+  var found = List<List<Place>>(), seen = Set<Place>()
+  places = grid.places()
+  for index, start in places {
+    invariant every place: Place { seen.has(place) == found.any(area => area.has(place)) }
+    invariant every place in seen { is_white(grid, place.row, place.column) }
+    invariant every i in 0..index {
+      if is_white(grid, places[i].row, places[i].column) { seen.has(places[i]) }
+    }
+
+    invariant every area in found { is_connected(grid, area) and is_sealed(grid, area) }
+    invariant every j in 0..found.size {
+      every i in 0..j {
+        every place in found[j] { not found[i].has(place) }
+      }
+    }
+
+    if not grid.has_letter(start) or seen.has(start) { continue }
+    area = area_around(grid, start)
+    prove every earlier in found {
+      every place in area { not earlier.has(place) }
+    } by {
+      stays_outside(grid, earlier, area, area.size)
+    }
+
+    seen.extend(area)
+    found.push(area)
+  }
+
+  found
+}
+
+fn area_around(grid: Grid, start: Place) -> List<Place> {
+  proved require is_white(grid, start.row, start.column)
+  claim is_connected(grid, result) and is_sealed(grid, result) and result[0] == start
+  claim every place in result { is_white(grid, place.row, place.column) }
+
+  reached = graph.reachable([start], place => neighbors(grid, place))
+  area = reached.keys()
+  prove every place in area { neighbors(grid, place) returns _ }
+  prove every place in area {
+    every other in neighbors(grid, place) { reached.has(other) }
+  }
+
+  prove every place in area {
+    every other: Place {
+      if are_linked(grid, place, other) { neighbors(grid, place).has(other) }
+    }
+  }
+
+  prove every other: Place {
+    if reached.has(other) { area.has(other) }
+  }
+
+  area
+}
+
+fn neighbors(grid: Grid, place: Place) -> List<Place> {
+  claim every other: Place { result.has(other) == are_linked(grid, place, other) }
+
+  if not grid.has_letter(place) { return [] }
+  var found = List<Place>()
+  for direction in Direction.all {
+    if grid.joins_next(place, direction) { found.push(place.next(direction)) }
+    if grid.joins_previous(place, direction) { found.push(place.previous(direction)) }
+  }
+
+  found
+}
+
+// An area that begins outside a sealed one never enters it.
+proof fn stays_outside(grid: Grid, sealed: [Place], area: [Place], count: Int) {
+  require is_sealed(grid, sealed), is_connected(grid, area), not sealed.has(area[0])
+  require 0 <= count <= area.size
+  decreases count
+  claim every i in 0..count { not sealed.has(area[i]) }
+
+  if count > 0 { stays_outside(grid, sealed, area, count - 1) }
+}
