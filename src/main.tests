@@ -18,6 +18,7 @@ test "reads a file or standard input" with scenarios {
 
     Symmetry: ok
     Connection: ok
+    Duplicate answers: ok
 
     No faults found.
 
@@ -57,6 +58,17 @@ test "a cut-off area is reported with all its squares" with scenarios {
       Connection: 2 faults
         an area of 5 squares is cut off at row 1, column 1; row 1, column 3; row 2, columns 1-3
         an area of 1 square is cut off at row 4, column 1
+      """,
+  )
+}
+
+test "a repeated answer is reported with each of its entries" with scenarios {
+  expect_faults(
+    "TO\nON",
+    """
+      Duplicate answers: 2 faults
+        TO is at 1 across (row 1, column 1) and 1 down (row 1, column 1)
+        ON is at 3 across (row 2, column 1) and 2 down (row 1, column 2)
       """,
   )
 }

@@ -9,6 +9,7 @@ pub fn render(grid: Grid, audit: Audit) -> Text {
   checks: List<Text> = [
     check_result("Symmetry", symmetry_faults(grid, audit)),
     check_result("Connection", audit.cut_off_areas.map(cut_off_area)),
+    check_result("Duplicate answers", audit.repeated_answers.map(repeated_answer)),
   ]
 
   parts: List<Text> = [
@@ -66,6 +67,11 @@ fn cut_off_area(area: List<Place>) -> Text {
 fn run_of_squares(first: Place, last: Place) -> Text {
   if first == last { return "{first}" }
   "row {first.row + 1}, columns {first.column + 1}-{last.column + 1}"
+}
+
+fn repeated_answer(uses: List<Entry>) -> Text {
+  locations = uses.map(entry => "{entry.number} {entry.direction.name} ({entry.start})")
+  "{uses[0].word()} is at {locations.join(" and ")}"
 }
 
 fn check_result(title: Str, faults: [Text]) -> Text {

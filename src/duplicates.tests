@@ -1,0 +1,21 @@
+import ./numbering
+import ./reader { read_grid }
+
+fn repeats(text: Str) -> Text {
+  grid = read_grid(text)
+  repeated_answers(numbering.entries(grid, :across) + numbering.entries(grid, :down))
+    .map(uses => uses.map(entry => "{entry.number} {entry.direction.name}").join(", "))
+    .join("; ")
+}
+
+test "an answer is reported once, with all its uses" {
+  expect repeats("AB#CD|AB#CD#AB") == "1 across, 3 across, 5 across; 2 across, 4 across"
+}
+
+test "an across answer can repeat a down one, in any case" {
+  expect repeats("CAT\na##\nt##") == "1 across, 1 down"
+}
+
+test "a part of an answer, its reverse and a lone letter aren't repeats" {
+  expect repeats(each("CAT#CATS", "TOP#POT", "A#A|A", "ÉTÉ#ETE")) == ""
+}
