@@ -1,4 +1,5 @@
 // Gathers all that there is to say about a grid.
+import ./checking
 import ./connection
 import ./duplicates
 import ./grid { Grid, Place }
@@ -13,6 +14,7 @@ pub data Audit {
   unmatched_bars_below: List<Place>,
   cut_off_areas: List<List<Place>>,
   repeated_answers: List<List<Entry>>,
+  unchecked_squares: List<Place>,
 }
 
 pub fn audit(grid: Grid) -> Audit {
@@ -27,6 +29,7 @@ pub fn audit(grid: Grid) -> Audit {
     unmatched_bars_below: symmetry.unmatched_bars(grid, :down),
     cut_off_areas: connection.cut_off_areas(grid),
     repeated_answers,
+    unchecked_squares: checking.unchecked_squares(grid),
   }
 }
 
@@ -36,4 +39,5 @@ pub fn Audit.fault_count(self) -> Int {
     + @unmatched_bars_below.size
     + @cut_off_areas.size
     + @repeated_answers.size
+    + @unchecked_squares.size
 }

@@ -19,6 +19,7 @@ test "reads a file or standard input" with scenarios {
     Symmetry: ok
     Connection: ok
     Duplicate answers: ok
+    Unchecked squares: ok
 
     No faults found.
 
@@ -69,6 +70,19 @@ test "a repeated answer is reported with each of its entries" with scenarios {
       Duplicate answers: 2 faults
         TO is at 1 across (row 1, column 1) and 1 down (row 1, column 1)
         ON is at 3 across (row 2, column 1) and 2 down (row 1, column 2)
+      """,
+  )
+}
+
+test "an unchecked square is reported with the word that it lacks" with scenarios {
+  expect_faults(
+    "A_B C\nD E|F_\n# # G",
+    """
+      Unchecked squares: 4 faults
+        A at row 1, column 1 has no down word
+        D at row 2, column 1 has no down word
+        F at row 2, column 3 has no across word
+        G at row 3, column 3 has no across or down word
       """,
   )
 }

@@ -1,6 +1,7 @@
 // Writes an audit out for a person to read.
 import unicode
 import ./audit { Audit }
+import ./checking
 import ./grid { Direction, Grid, Place }
 import ./numbering { Entry }
 import ./symmetry
@@ -10,6 +11,7 @@ pub fn render(grid: Grid, audit: Audit) -> Text {
     check_result("Symmetry", symmetry_faults(grid, audit)),
     check_result("Connection", audit.cut_off_areas.map(cut_off_area)),
     check_result("Duplicate answers", audit.repeated_answers.map(repeated_answer)),
+    check_result("Unchecked squares", audit.unchecked_squares.map(place => unchecked(grid, place))),
   ]
 
   parts: List<Text> = [
@@ -72,6 +74,12 @@ fn run_of_squares(first: Place, last: Place) -> Text {
 fn repeated_answer(uses: List<Entry>) -> Text {
   locations = uses.map(entry => "{entry.number} {entry.direction.name} ({entry.start})")
   "{uses[0].word()} is at {locations.join(" and ")}"
+}
+
+fn unchecked(grid: Grid, place: Place) -> Text {
+  letter = grid.letter(place) else panic("only a letter can be unchecked")
+  missing = Direction.all.filter(direction => not checking.has_word(grid, place, direction))
+  "{letter} at {place} has no {missing.map(direction => direction.name).join(" or ")} word"
 }
 
 fn check_result(title: Str, faults: [Text]) -> Text {

@@ -104,3 +104,12 @@ pub spec fn is_sealed(grid: Grid, area: [Place]) -> Bool {
     }
   }
 }
+
+pub spec fn lies_in_word(grid: Grid, place: Place, direction: Direction) -> Bool {
+  runs_on_from(grid, place, direction, 0) or runs_on_from(grid, place, direction, -1)
+}
+
+pub spec fn is_unchecked(grid: Grid, place: Place) -> Bool {
+  is_white(grid, place.row, place.column)
+    and (not lies_in_word(grid, place, :across) or not lies_in_word(grid, place, :down))
+}

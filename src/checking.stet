@@ -1,0 +1,17 @@
+// Finds the unchecked squares: letters that lack an across word or a down word.
+import ./grid { Direction, Grid, Place }
+import ./terms { is_unchecked, lies_in_word }
+
+pub fn unchecked_squares(grid: Grid) -> List<Place> {
+  claim every place: Place { result.has(place) == is_unchecked(grid, place) }
+
+  grid.places().filter(place => {
+    grid.has_letter(place) and not (has_word(grid, place, :across) and has_word(grid, place, :down))
+  })
+}
+
+pub fn has_word(grid: Grid, place: Place, direction: Direction) -> Bool {
+  claim result == lies_in_word(grid, place, direction)
+
+  grid.joins_next(place, direction) or grid.joins_previous(place, direction)
+}
