@@ -5,6 +5,7 @@ import ./duplicates
 import ./grid { Grid, Place }
 import ./numbering { Entry }
 import ./symmetry
+import ./terms { is_connected, is_fully_checked, is_symmetric, is_white }
 
 pub data Audit {
   across: List<Entry>,
@@ -18,6 +19,26 @@ pub data Audit {
 }
 
 pub fn audit(grid: Grid) -> Audit {
+  // A grid passes exactly when it meets all four checks.
+  claim (result.fault_count() == 0)
+    == (is_symmetric(grid)
+      and connection.areas(grid).size <= 1
+      and duplicates.has_no_repeats(result.across + result.down)
+      and is_fully_checked(grid))
+
+  // However a grid comes to pass, no letter in it is out of a solver's reach.
+  claim if result.fault_count() == 0 {
+    every area in connection.areas(grid) {
+      is_connected(grid, area) and every place: Place {
+        if is_white(grid, place.row, place.column) { area.has(place) }
+      }
+    }
+  }
+
+  claim result.across == numbering.entries(grid, :across)
+  claim result.down == numbering.entries(grid, :down)
+
+  proof symmetry.finds_every_asymmetry(grid)
   across = numbering.entries(grid, :across)
   down = numbering.entries(grid, :down)
   repeated_answers = duplicates.repeated_answers(across + down)

@@ -1,9 +1,12 @@
 // Finds the unchecked squares: letters that lack an across word or a down word.
 import ./grid { Direction, Grid, Place }
-import ./terms { is_unchecked, lies_in_word }
+import ./terms { is_fully_checked, is_unchecked, lies_in_word }
 
 pub fn unchecked_squares(grid: Grid) -> List<Place> {
   claim every place: Place { result.has(place) == is_unchecked(grid, place) }
+  claim result.is_empty() == is_fully_checked(grid) by {
+    prove if result.size > 0 { is_unchecked(grid, result[0]) }
+  }
 
   grid.places().filter(place => {
     grid.has_letter(place) and not (has_word(grid, place, :across) and has_word(grid, place, :down))

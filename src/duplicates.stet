@@ -16,5 +16,13 @@ pub fn repeated_answers(entries: [Entry]) -> List<List<Entry>> {
     }
   }
 
+  claim result.is_empty() == has_no_repeats(entries)
+
   entries.group_by(entry => entry.answer).values().filter(uses => uses.size >= 2)
+}
+
+pub spec fn has_no_repeats(entries: [Entry]) -> Bool {
+  every j in 0..entries.size {
+    every i in 0..j { entries[i].answer != entries[j].answer }
+  }
 }

@@ -113,3 +113,22 @@ pub spec fn is_unchecked(grid: Grid, place: Place) -> Bool {
   is_white(grid, place.row, place.column)
     and (not lies_in_word(grid, place, :across) or not lies_in_word(grid, place, :down))
 }
+
+pub spec fn is_fully_checked(grid: Grid) -> Bool {
+  every place: Place { not is_unchecked(grid, place) }
+}
+
+// Whether the pattern looks the same after a half turn. This compares each square with the one that
+// takes its place, and so doesn't depend on what counts as an unmatched square or bar.
+pub spec fn is_symmetric(grid: Grid) -> Bool {
+  every place: Place { looks_the_same_turned(grid, place) }
+}
+
+pub spec fn looks_the_same_turned(grid: Grid, place: Place) -> Bool {
+  row = grid.rows.size - 1 - place.row
+  column = grid.width - 1 - place.column
+  is_white(grid, place.row, place.column) == is_white(grid, row, column)
+    and is_barred(grid, place.row, place.column, :across)
+      == is_barred(grid, row, column - 1, :across)
+    and is_barred(grid, place.row, place.column, :down) == is_barred(grid, row - 1, column, :down)
+}
