@@ -7,6 +7,14 @@ fn with_grid(text: Str, scene: fn()) {
 
 test "reads a file or standard input" with scenarios {
   expected = """
+    +---+---+---+
+    |1   2   3  |
+    | C   A   T |
+    +   +   +   +
+    |4          |
+    | A   R   E |
+    +---+---+---+
+
     Across
       1  CAT  (3)  row 1, column 1
       4  ARE  (3)  row 2, column 1

@@ -2,6 +2,7 @@
 import unicode
 import ./audit { Audit }
 import ./checking
+import ./drawing
 import ./grid { Direction, Grid, Place }
 import ./numbering { Entry }
 import ./symmetry
@@ -15,6 +16,7 @@ pub fn render(grid: Grid, audit: Audit) -> Text {
   ]
 
   parts: List<Text> = [
+    drawing.draw(grid),
     entry_list("Across", audit.across),
     entry_list("Down", audit.down),
     checks.join(""),

@@ -1,0 +1,44 @@
+// Draws the numbered grid, so that its constructor can see how the file was read. The only lines
+// are the grid's edge and its bars.
+import unicode
+import ./grid { Grid, Place }
+import ./numbering
+
+const min_square_width = 3
+
+pub fn draw(grid: Grid) -> Text {
+  var numbers = Map<Place, Int>()
+  for index, place in numbering.numbered_squares(grid) { numbers[place] = index + 1 }
+
+  width = max("{numbers.size}".size, min_square_width)
+  var picture = "+" + ("-".repeat(width) + "+").repeat(grid.width) + "\n"
+  for row in 0..grid.height() { picture.add(draw_row(grid, row, numbers, width)) }
+  picture
+}
+
+// A row takes three lines: its numbers, its letters, and the bars or the edge below it.
+fn draw_row(grid: Grid, row: Int, numbers: Map<Place, Int>, width: Int) -> Text {
+  var top = "|", middle = "|", bottom = "+"
+  for column in 0..grid.width {
+    place = Place { row, column }
+    if grid.letter(place) is some(letter) {
+      label = if numbers.get(place) is some(number) { "{number}" } else { "" }
+      top.add(label.pad_end(width))
+      middle.add(unicode.center("{letter}", width))
+    } else {
+      top.add("#".repeat(width))
+      middle.add("#".repeat(width))
+    }
+
+    is_closed_right = column == grid.width - 1 or grid.has_bar_after(place, :across)
+    right = if is_closed_right { "|" } else { " " }
+    top.add(right)
+    middle.add(right)
+
+    is_closed_below = row == grid.height() - 1 or grid.has_bar_after(place, :down)
+    below = if is_closed_below { "-" } else { " " }
+    bottom.add("{below.repeat(width)}+")
+  }
+
+  "{top}\n{middle}\n{bottom}\n"
+}
