@@ -16,13 +16,13 @@ test "reads a file or standard input" with scenarios {
     +---+---+---+
 
     Across
-      1  CAT  (3)  row 1, column 1
-      4  ARE  (3)  row 2, column 1
+      1  CAT (3)
+      4  ARE (3)
 
     Down
-      1  CA  (2)  row 1, column 1
-      2  AR  (2)  row 1, column 2
-      3  TE  (2)  row 1, column 3
+      1  CA (2)
+      2  AR (2)
+      3  TE (2)
 
     Symmetry: ok
     Connection: ok

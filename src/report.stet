@@ -1,5 +1,4 @@
 // Writes an audit out for a person to read.
-import unicode
 import ./audit { Audit }
 import ./checking
 import ./drawing
@@ -27,13 +26,14 @@ pub fn render(grid: Grid, audit: Audit) -> Text {
 }
 
 fn entry_list(title: Str, entries: [Entry]) -> Text {
-  if entries.is_empty() { return "{title}: none\n" }
-  rows = entries.map(entry_row)
-  section(title, unicode.format_table(rows, [:right, :left, :right]).lines().map(line => "{line}"))
+  last = entries.last() else return "{title}: none\n"
+  number_width = "{last.number}".size
+  section(title, entries.map(entry => entry_line(entry, number_width)))
 }
 
-fn entry_row(entry: Entry) -> List<Text> {
-  ["{entry.number}", entry.word(), "({entry.answer.size})", "{entry.start}"]
+fn entry_line(entry: Entry, number_width: Int) -> Text {
+  number = "{entry.number}".pad_start(number_width)
+  "{number}  {entry.word()} ({entry.answer.size})"
 }
 
 fn symmetry_faults(grid: Grid, audit: Audit) -> List<Text> {

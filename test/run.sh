@@ -20,7 +20,7 @@ expect_text() {
 
 printf 'AB\nCD\n' > grid
 expect_exit 0 "$PROGRAM" grid
-expect_text out '3  CD  (2)'
+expect_text out '3  CD (2)'
 
 expect_exit 2 "$PROGRAM" missing
 expect_text err 'no such file or folder'
