@@ -1,0 +1,194 @@
+// A slow and plain auditor, written from the spec, that shares nothing with the program.
+//
+// It works on a picture with a character for each square and for each gap between two squares. A
+// bar is a wall in a gap, just as a black square is a wall in a square. A half turn reverses the
+// picture, and the words of a line are whatever lies between its walls.
+
+pub data Cell { content: Content, bar_right: Bool, bar_below: Bool }
+
+// There are only two letters, so that answers often repeat.
+pub table Content | symbol: Char {
+  a               | 'A'
+  b               | 'B'
+  black           | '#'
+}
+
+type Point = (Int, Int)
+
+data Word { direction: Text, letters: Text, points: List<Point> }
+
+pub data Picture { height: Int, width: Int, marks: Map<Point, Char> }
+
+// Bars that wouldn't lie between two letters are left out, since the spec has no such bars.
+pub fn picture_of(rows: [List<Cell>]) -> Picture {
+  var marks = Map<Point, Char>()
+  for r, row in rows {
+    for c, cell in row {
+      marks[(2 * r, 2 * c)] = cell.content.symbol
+      if cell.content is :black { continue }
+      if cell.bar_right and c + 1 < row.size and row[c + 1].content is not :black {
+        marks[(2 * r, 2 * c + 1)] = '|'
+      }
+
+      if cell.bar_below and r + 1 < rows.size and rows[r + 1][c].content is not :black {
+        marks[(2 * r + 1, 2 * c)] = '_'
+      }
+    }
+  }
+
+  Picture { height: 2 * rows.size - 1, width: 2 * rows[0].size - 1, marks }
+}
+
+fn Picture.at(self, point: Point) -> Char { @marks.get(point) else ' ' }
+fn Picture.is_letter(self, point: Point) -> Bool { @at(point) is 'A' | 'B' }
+
+fn Picture.squares(self) -> List<Point> {
+  var squares = List<Point>()
+  for y in 0..@height by 2 {
+    for x in 0..@width by 2 { squares.push((y, x)) }
+  }
+
+  squares
+}
+
+pub fn Picture.has_letters(self) -> Bool { @squares().any(point => @is_letter(point)) }
+
+pub fn Picture.file(self) -> Text {
+  var text = ""
+  for (y, x) in @squares() {
+    text.add("{@at((y, x))}{@at((y + 1, x))}{@at((y, x + 1))}")
+    if x == @width - 1 { text.add("\n") }
+  }
+
+  text
+}
+
+fn Picture.words(self) -> List<Word> {
+  var words = List<Word>()
+  for y in 0..@height by 2 {
+    words += @words_along("across", List.filled_by(@width, x => (y, x)))
+  }
+
+  for x in 0..@width by 2 {
+    words += @words_along("down", List.filled_by(@height, y => (y, x)))
+  }
+
+  words.sorted_by(word => (word.direction == "down", word.points[0]))
+}
+
+fn Picture.words_along(self, direction: Str, line: [Point]) -> List<Word> {
+  var words = List<Word>()
+  for stretch in line.split_where(point => @at(point) is '#' | '|' | '_') {
+    points = stretch.filter(point => @is_letter(point))
+    letters = points.map(point => "{@at(point)}").join("")
+    if points.size >= 2 { words.push(Word { direction, letters, points }) }
+  }
+
+  words
+}
+
+fn number(word: Word, words: [Word]) -> Int {
+  Set.of(words.map(other => other.points[0])).count(start => start <= word.points[0])
+}
+
+fn location(point: Point) -> Text { "row {point.0 / 2 + 1}, column {point.1 / 2 + 1}" }
+
+fn listing(title: Str, words: [Word]) -> Text {
+  chosen = words.filter(word => word.direction == title.lower_ascii())
+  widest = chosen.map(word => "{number(word, words)}".size).max() else return "{title}: none\n"
+  var text = "{title}\n"
+  for word in chosen {
+    label = "{number(word, words)}".pad_start(widest)
+    text.add("  {label}  {word.letters} ({word.points.size})\n")
+  }
+
+  text
+}
+
+fn Picture.asymmetries(self) -> List<Text> {
+  var faults = List<Text>()
+  kinds = [('#', "black square", "at"), ('|', "bar", "right of"), ('_', "bar", "below")]
+  for (wall, name, side) in kinds {
+    for point in @marks.keys().sorted() {
+      opposite = (@height - 1 - point.0, @width - 1 - point.1)
+      if @at(point) == wall and @at(opposite) != wall {
+        faults.push(
+          "the {name} {side} {location(point)} has no partner {side} {location(opposite)}"
+        )
+      }
+    }
+  }
+
+  faults
+}
+
+// Each letter begins as an area of its own, and each word merges the areas that it touches.
+fn Picture.cut_off(self, words: [Word]) -> List<Text> {
+  var areas: List<List<Point>> = @squares().filter(point => @is_letter(point)).map(point => [point])
+  for word in words {
+    merged = areas.filter(area => area.any(point => word.points.has(point))).flat_map(area => area)
+    areas.retain(area => not merged.has(area[0]))
+    areas.push(merged.sorted())
+  }
+
+  main = areas.sorted_by(area => (-area.size, area[0]))[0]
+  areas.sorted().filter(area => area != main).map(area => {
+    "an area of {area.size.with_noun("square")} is cut off at {spans(area).join("; ")}"
+  })
+}
+
+fn spans(area: [Point]) -> List<Text> {
+  area.filter(((y, x)) => not area.has((y, x - 2))).map(((y, x)) => {
+    var end = x
+    while area.has((y, end + 2)) { end += 2 }
+    if end == x { location((y, x)) } else { "row {y / 2 + 1}, columns {x / 2 + 1}-{end / 2 + 1}" }
+  })
+}
+
+fn duplicates(words: [Word]) -> List<Text> {
+  var faults = List<Text>()
+  for word in words {
+    same = words.filter(other => other.letters == word.letters)
+    if same.size == 1 or same[0] != word { continue }
+    uses = same.map(use => "{number(use, words)} {use.direction} ({location(use.points[0])})")
+    faults.push("{word.letters} is at {uses.join(" and ")}")
+  }
+
+  faults
+}
+
+fn Picture.unchecked(self, words: [Word]) -> List<Text> {
+  var faults = List<Text>()
+  for point in @squares().filter(square => @is_letter(square)) {
+    crossing = words.filter(word => word.points.has(point))
+    if crossing.size == 2 { continue }
+    lacks = match crossing.first() {
+      none => "across or down"
+      some(word) => if word.direction == "across" { "down" } else { "across" }
+    }
+
+    faults.push("{@at(point)} at {location(point)} has no {lacks} word")
+  }
+
+  faults
+}
+
+// Returns all of the report that comes after the drawing.
+pub fn Picture.report(self) -> Text {
+  words = @words()
+  var text = "{listing("Across", words)}\n{listing("Down", words)}\n", total = 0
+  checks = [
+    ("Symmetry", @asymmetries()),
+    ("Connection", @cut_off(words)),
+    ("Duplicate answers", duplicates(words)),
+    ("Unchecked squares", @unchecked(words)),
+  ]
+
+  for (title, faults) in checks {
+    text.add("{title}: {if faults.is_empty() { "ok" } else { faults.size.with_noun("fault") }}\n")
+    for fault in faults { text.add("  {fault}\n") }
+    total += faults.size
+  }
+
+  "{text}\n{if total == 0 { "No faults" } else { total.with_noun("fault") }} found.\n"
+}
