@@ -19,3 +19,13 @@
 5. Every answer that's used more than once is reported with all its uses, across or down.
 6. A letter is reported as unchecked exactly when it lacks an across word or a down word.
 7. A grid with a fault never passes, and a file that can't be understood is refused, not guessed at.
+
+## Other rules
+- A grid may be any rectangle, but needs at least one letter.
+- A square holds one Unicode letter. Digits, and several letters in one square, aren't supported, and
+  nor is a combining mark that doesn't compose with its letter into one character.
+- `.` is refused, since some formats use it for a black square and others for an unfilled one.
+- Only the first mistake that's found in a file is reported, and no audit is printed with it.
+- Answers are shown and compared in capitals, and accents count, so ÉTÉ doesn't repeat ETE.
+- A repeated answer is one fault however often it's used, and a cut-off area is one fault however
+  large it is.

@@ -1,0 +1,3 @@
+C A T|H
+A R E A
+B E A T

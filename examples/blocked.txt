@@ -1,0 +1,3 @@
+# M E
+W A X
+E N #
