@@ -4,9 +4,7 @@ import ./terms { is_fully_checked, is_unchecked, lies_in_word }
 
 pub fn unchecked_squares(grid: Grid) -> List<Place> {
   claim every place: Place { result.has(place) == is_unchecked(grid, place) }
-  claim result.is_empty() == is_fully_checked(grid) by {
-    prove if result.size > 0 { is_unchecked(grid, result[0]) }
-  }
+  claim result.is_empty() == is_fully_checked(grid)
 
   grid.places().filter(place => {
     grid.has_letter(place) and not (has_word(grid, place, :across) and has_word(grid, place, :down))

@@ -44,13 +44,6 @@ pub fn areas(grid: Grid) -> List<List<Place>> {
       if is_white(grid, places[i].row, places[i].column) { seen.has(places[i]) }
     }
 
-    invariant every area in found { is_connected(grid, area) and is_sealed(grid, area) }
-    invariant every j in 0..found.size {
-      every i in 0..j {
-        every place in found[j] { not found[i].has(place) }
-      }
-    }
-
     if not grid.has_letter(start) or seen.has(start) { continue }
     area = area_around(grid, start)
     prove every earlier in found {

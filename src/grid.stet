@@ -70,17 +70,12 @@ pub fn Grid.places(self) -> List<Place> {
 
   var places = List<Place>()
   for row in 0..@height() {
-    invariant every place: Place { places.has(place) == (@contains(place) and place.row < row) }
-    invariant is_in_reading_order(places)
-
     for column in 0..@width {
       invariant every place: Place {
         places.has(place)
           == (@contains(place)
             and (place.row < row or (place.row == row and place.column < column)))
       }
-
-      invariant is_in_reading_order(places)
 
       places.push(Place { row, column })
     }

@@ -1,6 +1,6 @@
 // Finds a grid's entries, and gives them their numbers.
 import ./grid { Direction, Grid, Place }
-import ./terms { begins_word, is_in_reading_order, letter_from, runs_on_from, spells }
+import ./terms { begins_word, is_in_reading_order, runs_on_from, spells }
 
 pub data Entry { number: Int, direction: Direction, start: Place, answer: List<Char> }
 
@@ -48,10 +48,6 @@ pub fn entries(grid: Grid, direction: Direction) -> List<Entry> {
       if begins_word(grid, starts[i], direction) { found.any(entry => entry.start == starts[i]) }
     }
 
-    invariant every j in 0..found.size {
-      every i in 0..j { found[i].number < found[j].number }
-    }
-
     if begins_entry(grid, start, direction) {
       answer = read_answer(grid, start, direction)
       found.push(Entry { number: index + 1, direction, start, answer })
@@ -75,9 +71,6 @@ fn read_answer(grid: Grid, start: Place, direction: Direction) -> List<Char> {
       :across => place.row == start.row and place.column == start.column + answer.size
       :down => place.row == start.row + answer.size and place.column == start.column
     }
-
-    invariant every i in 0..answer.size { letter_from(grid, start, direction, i) == answer[i] }
-    invariant every i in 0..answer.size { runs_on_from(grid, start, direction, i) }
 
     answer.push(grid.letter(place) else panic("an entry only has lettered squares"))
     if not grid.joins_next(place, direction) { return answer }

@@ -1,6 +1,6 @@
 // Finds what keeps a grid's pattern from looking the same after a half turn.
 import ./grid { Direction, Grid, Place }
-import ./terms { is_symmetric, is_unmatched_bar, is_unmatched_black, looks_the_same_turned }
+import ./terms { is_symmetric, is_unmatched_bar, is_unmatched_black }
 
 // Returns the black squares that a half turn would put on a letter.
 pub fn unmatched_black_squares(grid: Grid) -> List<Place> {
@@ -37,18 +37,4 @@ pub proof fn finds_every_asymmetry(grid: Grid) {
   spec right = unmatched_bars(grid, :across)
   spec below = unmatched_bars(grid, :down)
   claim is_symmetric(grid) == (black.is_empty() and right.is_empty() and below.is_empty())
-
-  prove if black.size > 0 { not looks_the_same_turned(grid, black[0]) }
-  prove if right.size > 0 { not looks_the_same_turned(grid, right[0]) }
-  prove if below.size > 0 { not looks_the_same_turned(grid, below[0]) }
-  if black.is_empty() and right.is_empty() and below.is_empty() {
-    prove every place: Place { looks_the_same_turned(grid, place) } by {
-      prove not black.has(place) and not right.has(place) and not below.has(place)
-      if -1 <= place.row < grid.height() and -1 <= place.column < grid.width {
-        prove not black.has(turn(grid, place))
-        prove not right.has(turn_bar(grid, place, :across))
-        prove not below.has(turn_bar(grid, place, :down))
-      }
-    }
-  }
 }

@@ -35,7 +35,7 @@ pub spec fn spells(grid: Grid, start: Place, direction: Direction, letters: [Cha
     and not runs_on_from(grid, start, direction, letters.size - 1)
 }
 
-pub spec fn letter_from(grid: Grid, start: Place, direction: Direction, steps: Int) -> Char? {
+spec fn letter_from(grid: Grid, start: Place, direction: Direction, steps: Int) -> Char? {
   row = if direction is :down { start.row + steps } else { start.row }
   column = if direction is :across { start.column + steps } else { start.column }
   if is_white(grid, row, column) { grid.rows[row][column].letter } else { none }
@@ -124,7 +124,7 @@ pub spec fn is_symmetric(grid: Grid) -> Bool {
   every place: Place { looks_the_same_turned(grid, place) }
 }
 
-pub spec fn looks_the_same_turned(grid: Grid, place: Place) -> Bool {
+spec fn looks_the_same_turned(grid: Grid, place: Place) -> Bool {
   row = grid.rows.size - 1 - place.row
   column = grid.width - 1 - place.column
   is_white(grid, place.row, place.column) == is_white(grid, row, column)
