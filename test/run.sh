@@ -27,3 +27,13 @@ expect_text err 'no such file or folder'
 
 expect_exit 0 "$PROGRAM" --help
 expect_text out 'each black one'
+
+printf 'A|B\nCD\n' > faulty
+expect_exit 1 "$PROGRAM" - < faulty
+expect_text out 'the bar right of row 1, column 1 has no partner right of row 2, column 1'
+
+# A report that's lost mustn't look like a pass.
+if [ -w /dev/full ]; then
+  expect_exit 3 sh -c '"$PROGRAM" grid > /dev/full'
+  expect_text err 'the report is incomplete'
+fi
