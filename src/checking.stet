@@ -1,9 +1,10 @@
 // Finds the unchecked squares: letters that lack an across word or a down word.
 import ./grid { Direction, Grid, Place }
-import ./terms { is_fully_checked, is_unchecked, lies_in_word }
+import ./terms { is_fully_checked, is_in_reading_order, is_unchecked, lies_in_word }
 
 pub fn unchecked_squares(grid: Grid) -> List<Place> {
   claim every place: Place { result.has(place) == is_unchecked(grid, place) }
+  claim is_in_reading_order(result)
   claim result.is_empty() == is_fully_checked(grid)
 
   grid.places().filter(place => {

@@ -32,6 +32,9 @@ pub fn areas(grid: Grid) -> List<List<Place>> {
     }
   }
 
+  // An area lists each of its squares once, so its size is the number of its letters.
+  claim every area in result { area.all_distinct(place => place) }
+
   // There's a way between any two squares of an area, and no way out of it.
   claim every area in result { is_connected(grid, area) and is_sealed(grid, area) }
 

@@ -7,6 +7,9 @@ pub fn repeated_answers(entries: [Entry]) -> List<List<Entry>> {
     uses.size >= 2 and uses == entries.filter(entry => entry.answer == uses[0].answer)
   }
 
+  // An answer is one fault, however often it's used.
+  claim result.all_distinct(uses => uses[0].answer)
+
   // No two entries with the same answer get past.
   claim every j in 0..entries.size {
     every i in 0..j {

@@ -1,10 +1,11 @@
 // Finds what keeps a grid's pattern from looking the same after a half turn.
 import ./grid { Direction, Grid, Place }
-import ./terms { is_symmetric, is_unmatched_bar, is_unmatched_black }
+import ./terms { is_in_reading_order, is_symmetric, is_unmatched_bar, is_unmatched_black }
 
 // Returns the black squares that a half turn would put on a letter.
 pub fn unmatched_black_squares(grid: Grid) -> List<Place> {
   claim every place: Place { result.has(place) == is_unmatched_black(grid, place) }
+  claim is_in_reading_order(result)
 
   grid.places().filter(place => not grid.has_letter(place) and grid.has_letter(turn(grid, place)))
 }
@@ -14,6 +15,8 @@ pub fn unmatched_bars(grid: Grid, direction: Direction) -> List<Place> {
   claim every place: Place {
     result.has(place) == is_unmatched_bar(grid, place, direction)
   }
+
+  claim is_in_reading_order(result)
 
   grid.places().filter(place => {
     grid.has_bar_after(place, direction)
