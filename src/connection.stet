@@ -1,7 +1,7 @@
 // Finds the letters that black squares and bars cut off from the rest of a grid.
 import graph
 import ./grid { Direction, Grid, Place }
-import ./terms { are_linked, is_connected, is_sealed, is_white }
+import ./terms { are_linked, is_connected, is_main_area, is_sealed, is_white, reads_before }
 
 // Returns every area but the largest. Of two that tie, the earlier one counts as larger.
 pub fn cut_off_areas(grid: Grid) -> List<List<Place>> {
@@ -9,9 +9,7 @@ pub fn cut_off_areas(grid: Grid) -> List<List<Place>> {
   claim if all.size == 0 {
     result.size == 0
   } else {
-    any main in 0..all.size {
-      result == all.without(main) and every area in all { area.size <= all[main].size }
-    }
+    any main in 0..all.size { result == all.without(main) and is_main_area(all, main) }
   }
 
   var found = areas(grid)
@@ -35,6 +33,15 @@ pub fn areas(grid: Grid) -> List<List<Place>> {
   // An area lists each of its squares once, so its size is the number of its letters.
   claim every area in result { area.all_distinct(place => place) }
 
+  // An area begins at its first square in reading order, and those are in reading order too.
+  claim every area in result {
+    area.size > 0 and every place in area { not reads_before(place, area[0]) }
+  }
+
+  claim every j in 0..result.size {
+    every i in 0..j { reads_before(result[i][0], result[j][0]) }
+  }
+
   // There's a way between any two squares of an area, and no way out of it.
   claim every area in result { is_connected(grid, area) and is_sealed(grid, area) }
 
@@ -47,6 +54,10 @@ pub fn areas(grid: Grid) -> List<List<Place>> {
       if is_white(grid, places[i].row, places[i].column) { seen.has(places[i]) }
     }
 
+    invariant every area in found {
+      area.size > 0 and any i in 0..index { area[0] == places[i] }
+    }
+
     if not grid.has_letter(start) or seen.has(start) { continue }
     area = area_around(grid, start)
     prove every earlier in found {
@@ -55,6 +66,9 @@ pub fn areas(grid: Grid) -> List<List<Place>> {
       stays_outside(grid, earlier, area, area.size)
     }
 
+    prove every place in area { not seen.has(place) and places.has(place) }
+    prove every place in area { not reads_before(place, start) }
+    prove every earlier in found { reads_before(earlier[0], start) }
     seen.extend(area)
     found.push(area)
   }

@@ -105,6 +105,22 @@ pub spec fn is_sealed(grid: Grid, area: [Place]) -> Bool {
   }
 }
 
+// Whether no area is larger than this one, and it begins before any other of its size.
+pub spec fn is_main_area(areas: [List<Place>], main: Int) -> Bool {
+  0 <= main < areas.size and every other, area in areas {
+    other == main
+      or area.size < areas[main].size
+      or (area.size == areas[main].size and begins_before(areas[main], area))
+  }
+}
+
+// Whether one area has a square that comes before all those of another.
+spec fn begins_before(a: [Place], b: [Place]) -> Bool {
+  any first in a {
+    every place in b { reads_before(first, place) }
+  }
+}
+
 pub spec fn lies_in_word(grid: Grid, place: Place, direction: Direction) -> Bool {
   runs_on_from(grid, place, direction, 0) or runs_on_from(grid, place, direction, -1)
 }
