@@ -5,7 +5,10 @@ import ./duplicates
 import ./grid { Grid, Place }
 import ./numbering { Entry }
 import ./symmetry
-import ./terms { is_connected, is_fully_checked, is_symmetric, is_white }
+import ./terms {
+  is_connected, is_fully_checked, is_in_reading_order, is_symmetric, is_unchecked, is_unmatched_bar,
+  is_unmatched_black, is_white,
+}
 
 pub data Audit {
   across: List<Entry>,
@@ -37,6 +40,32 @@ pub fn audit(grid: Grid) -> Audit {
 
   claim result.across == numbering.entries(grid, :across)
   claim result.down == numbering.entries(grid, :down)
+
+  // Each list has all the faults of its own kind and no others, and has each of them once.
+  claim every place: Place {
+    result.unmatched_black_squares.has(place) == is_unmatched_black(grid, place)
+      and result.unmatched_bars_right.has(place) == is_unmatched_bar(grid, place, :across)
+      and result.unmatched_bars_below.has(place) == is_unmatched_bar(grid, place, :down)
+      and result.unchecked_squares.has(place) == is_unchecked(grid, place)
+  }
+
+  claim is_in_reading_order(result.unmatched_black_squares)
+    and is_in_reading_order(result.unmatched_bars_right)
+    and is_in_reading_order(result.unmatched_bars_below)
+    and is_in_reading_order(result.unchecked_squares)
+
+  claim result.cut_off_areas == connection.cut_off_areas(grid)
+  claim result.repeated_answers == duplicates.repeated_answers(result.across + result.down)
+
+  // Every fault counts once. So does a repeated answer, and every area but one.
+  spec places = grid.places()
+  claim result.fault_count()
+    == places.count(place => is_unmatched_black(grid, place))
+      + places.count(place => is_unmatched_bar(grid, place, :across))
+      + places.count(place => is_unmatched_bar(grid, place, :down))
+      + max(connection.areas(grid).size - 1, 0)
+      + result.repeated_answers.size
+      + places.count(place => is_unchecked(grid, place))
 
   proof symmetry.finds_every_asymmetry(grid)
   across = numbering.entries(grid, :across)

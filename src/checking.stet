@@ -5,6 +5,7 @@ import ./terms { is_fully_checked, is_in_reading_order, is_unchecked, lies_in_wo
 pub fn unchecked_squares(grid: Grid) -> List<Place> {
   claim every place: Place { result.has(place) == is_unchecked(grid, place) }
   claim is_in_reading_order(result)
+  claim result.size == grid.places().count(place => is_unchecked(grid, place))
   claim result.is_empty() == is_fully_checked(grid)
 
   grid.places().filter(place => {

@@ -79,6 +79,8 @@ fn read_answer(grid: Grid, start: Place, direction: Direction) -> List<Char> {
 }
 
 pub fn Entry.word(self) -> Text {
+  claim result.char_list() == @answer
+
   var word = ""
   for letter in @answer { word.push_char(letter) }
   word

@@ -6,6 +6,7 @@ import ./terms { is_in_reading_order, is_symmetric, is_unmatched_bar, is_unmatch
 pub fn unmatched_black_squares(grid: Grid) -> List<Place> {
   claim every place: Place { result.has(place) == is_unmatched_black(grid, place) }
   claim is_in_reading_order(result)
+  claim result.size == grid.places().count(place => is_unmatched_black(grid, place))
 
   grid.places().filter(place => not grid.has_letter(place) and grid.has_letter(turn(grid, place)))
 }
@@ -17,6 +18,7 @@ pub fn unmatched_bars(grid: Grid, direction: Direction) -> List<Place> {
   }
 
   claim is_in_reading_order(result)
+  claim result.size == grid.places().count(place => is_unmatched_bar(grid, place, direction))
 
   grid.places().filter(place => {
     grid.has_bar_after(place, direction)
