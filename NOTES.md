@@ -26,6 +26,7 @@
   nor is a combining mark that doesn't compose with its letter into one character.
 - `.` is refused, since some formats use it for a black square and others for an unfilled one.
 - Only the first mistake that's found in a file is reported, and no audit is printed with it.
-- Answers are shown and compared in capitals, and accents count, so ÉTÉ doesn't repeat ETE.
+- Answers are shown and compared in capitals, and accents count, so ÉTÉ doesn't repeat ETE. The
+  capital of ß is ẞ, which fills one square.
 - A repeated answer is one fault however often it's used, and a cut-off area is one fault however
   large it is.

@@ -14,6 +14,7 @@ test "an answer is reported once, with all its uses" {
 
 test "an across answer can repeat a down one, in any case" {
   expect repeats("CAT\na##\nt##") == "1 across, 1 down"
+  expect repeats("Maß#MAẞ") == "1 across, 2 across"
 }
 
 test "a part of an answer, its reverse and a lone letter aren't repeats" {

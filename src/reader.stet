@@ -88,11 +88,17 @@ fn read_row(text: Str, line: Int, row: Int, edit bars: List<BarMark>) -> List<Sq
       '|' => bars.push(BarMark { after: latest, direction: :across, position })
       '_' => bars.push(BarMark { after: latest, direction: :down, position })
       '#' => squares.push(Square { letter: none })
-      _ if unicode.is_letter(character) =>
-        squares.push(Square { letter: unicode.upper_char(character) })
+      _ if unicode.is_letter(character) => squares.push(Square { letter: capital(character) })
       else => fail Problem.unknown_character(position, character)
     }
   }
 
   squares
+}
+
+// Folding comes first, since a few letters have two capitals. Unicode folds ẞ to ß, but doesn't
+// capitalize ß to ẞ.
+fn capital(letter: Char) -> Char {
+  folded = unicode.fold_char(letter)
+  if folded == 'ß' { 'ẞ' } else { unicode.upper_char(folded) }
 }

@@ -22,6 +22,17 @@ test "an accented letter fills one square, however it was typed" {
   expect read_grid("ÉЖ").width == 2
 }
 
+test "any two letters that differ only in case are read as the same capital" {
+  expect read_grid(each("ß", "ẞ")).rows[0][0].letter == 'ẞ'
+  for code in 0..=0x10ffff {
+    letter = Char.of(u32(code)) else continue
+    folded = unicode.fold_char(letter)
+    if letter != folded and unicode.is_letter(letter) {
+      expect read_grid("{letter}") == read_grid("{folded}")
+    }
+  }
+}
+
 test "a file with no letters is refused" {
   expect refusal(each("", " \n\n", "##\n##")) == "the grid has no letters"
 }
