@@ -23,7 +23,8 @@
 ## Other rules
 - A grid may be any rectangle, but needs at least one letter.
 - A square holds one Unicode letter. Digits, and several letters in one square, aren't supported, and
-  nor is a combining mark that doesn't compose with its letter into one character.
+  nor is a combining mark that doesn't compose with its letter into one character. An invisible
+  filler, such as U+3164, is refused as an unfilled square is.
 - `.` is refused, since some formats use it for a black square and others for an unfilled one.
 - Only the first mistake that's found in a file is reported, and no audit is printed with it.
 - Answers are shown and compared in capitals, and accents count, so ÉTÉ doesn't repeat ETE. The

@@ -88,12 +88,17 @@ fn read_row(text: Str, line: Int, row: Int, edit bars: List<BarMark>) -> List<Sq
       '|' => bars.push(BarMark { after: latest, direction: :across, position })
       '_' => bars.push(BarMark { after: latest, direction: :down, position })
       '#' => squares.push(Square { letter: none })
-      _ if unicode.is_letter(character) => squares.push(Square { letter: capital(character) })
+      _ if is_visible_letter(character) => squares.push(Square { letter: capital(character) })
       else => fail Problem.unknown_character(position, character)
     }
   }
 
   squares
+}
+
+// Unicode counts a few invisible fillers as letters, but a square that has one looks unfilled.
+fn is_visible_letter(character: Char) -> Bool {
+  unicode.is_letter(character) and not unicode.is_default_ignorable(character)
 }
 
 // Folding comes first, since a few letters have two capitals. Unicode folds ẞ to ß, but doesn't

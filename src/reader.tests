@@ -50,6 +50,14 @@ test "an unfilled square or a stray character is refused with its position" {
       + "but found {shown}"
 }
 
+test "an invisible filler doesn't fill a square, though Unicode calls it a letter" {
+  (filler, shown) =
+    each(("\u{115f}", "115F"), ("\u{1160}", "1160"), ("\u{3164}", "3164"), ("\u{ffa0}", "FFA0"))
+  expect refusal("A{filler}\nCD")
+    == "line 1, character 2: expected a letter, # for a black square, or | or _ for a bar, "
+      + "but found U+{shown}"
+}
+
 test "a bar belongs to the letter before it" {
   grid = read_grid(each("A_|B C\nD E|F", "A|_BC\nDE|F", "A _ | B C\n\nD E | F"))
   expect grid.rows.map(row => row.map(square => square.has_bar_right))
