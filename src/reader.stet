@@ -1,6 +1,9 @@
 // Reads a grid from its text. README.md describes the format.
 import unicode
 import ./grid { Direction, Grid, Place, Square }
+import ./notation {
+  Bar, bars_in, bars_in_line, is_allowed, is_filled_rectangle, letters_of, rows_in, squares_in,
+}
 
 // Lines and characters count from 1, as in an editor.
 pub data Position { line: Int, character: Int }
@@ -38,8 +41,31 @@ fn describe(character: Char) -> Text {
 }
 
 pub fn read_grid(input: [u8]) -> Grid {
-  var rows = List<List<Square>>(), bars = List<BarMark>()
-  for index, text in decode(input).lines() {
+  var bars = List<BarMark>()
+  var grid = read_squares(decode(input), edit bars)
+  for bar in bars { add_bar(edit grid, bar) }
+  grid
+}
+
+// Returns the grid without its bars, and adds those to `bars`.
+fn read_squares(lines: [List<Char>], edit bars: List<BarMark>) -> Grid {
+  claim succeeds == is_filled_rectangle(lines)
+  claim if succeeds { letters_of(result.rows) == rows_in(lines) }
+  claim if succeeds {
+    every squares in result.rows { has_no_bars(squares) }
+  }
+
+  claim if succeeds { as_written(bars) == as_written(old bars) + bars_in(lines) }
+
+  var rows = List<List<Square>>()
+  for index, text in lines {
+    invariant letters_of(rows) == rows_in(lines[..index])
+    invariant as_written(bars) == as_written(old bars) + bars_in(lines[..index])
+    invariant every squares in rows { squares.size == rows[0].size and has_no_bars(squares) }
+    invariant every i in 0..index {
+      every character in lines[i] { is_allowed(character) }
+    }
+
     line = index + 1
     squares = read_row(text, line, rows.size, edit bars)
     if squares.is_empty() { continue }
@@ -51,9 +77,7 @@ pub fn read_grid(input: [u8]) -> Grid {
   }
 
   if not rows.any(row => row.any(square => square.letter is not none)) { fail Problem.no_letters }
-  var grid = Grid { width: rows[0].size, rows }
-  for bar in bars { add_bar(edit grid, bar) }
-  grid
+  Grid { width: rows[0].size, rows }
 }
 
 fn add_bar(edit grid: Grid, bar: BarMark) {
@@ -70,17 +94,39 @@ fn add_bar(edit grid: Grid, bar: BarMark) {
 }
 
 // The text is normalized, so that a letter and an accent that was typed after it fill one square.
-fn decode(input: [u8]) -> Text {
-  if input.utf8() is some(text) { return unicode.nfc(text) }
+fn decode(input: [u8]) -> List<List<Char>> {
+  if input.utf8() is some(text) {
+    return unicode.nfc(text).lines().map(line => line.char_list())
+  }
+
   index = input.split('\n').list().find_where(line => line.utf8() is none)
     else panic("text that isn't UTF-8 has a line that isn't")
   fail Problem.not_utf8(index + 1)
 }
 
 // Returns the line's squares, and adds its bars to `bars`.
-fn read_row(text: Str, line: Int, row: Int, edit bars: List<BarMark>) -> List<Square> {
+fn read_row(text: [Char], line: Int, row: Int, edit bars: List<BarMark>) -> List<Square> {
+  claim succeeds == every character in text { is_allowed(character) }
+  claim if succeeds {
+    result.map(square => square.letter) == squares_in(text) and has_no_bars(result)
+  }
+
+  claim if succeeds {
+    as_written(bars) == as_written(old bars) + bars_in_line(text, line, row)
+  }
+
+  claim if fails problem {
+    problem is :unknown_character(position, found)
+      and position.line == line
+      and text.get(position.character - 1) == found
+      and not is_allowed(found)
+  }
+
   var squares = List<Square>()
-  for index, character in text.char_list() {
+  for index, character in text {
+    invariant squares.map(square => square.letter) == squares_in(text[..index])
+    invariant as_written(bars) == as_written(old bars) + bars_in_line(text[..index], line, row)
+
     position = Position { line, character: index + 1 }
     latest = Place { row, column: squares.size - 1 }
     match character {
@@ -106,4 +152,18 @@ fn is_visible_letter(character: Char) -> Bool {
 fn capital(letter: Char) -> Char {
   folded = unicode.fold_char(letter)
   if folded == 'ß' { 'ẞ' } else { unicode.upper_char(folded) }
+}
+
+spec fn as_written(bars: [BarMark]) -> [Bar] {
+  bars.map(bar => Bar {
+    line: bar.position.line,
+    character: bar.position.character,
+    row: bar.after.row,
+    column: bar.after.column,
+    direction: bar.direction,
+  })
+}
+
+spec fn has_no_bars(squares: [Square]) -> Bool {
+  every square in squares { not square.has_bar_right and not square.has_bar_below }
 }

@@ -1,0 +1,67 @@
+// What a grid's file means, for claims to use. README.md gives the format. As in terms.stet, none
+// of this calls the code that it judges.
+import unicode
+import ./grid { Direction, Square }
+
+// A bar as it's written, at a line and a character that count from 1. It follows the square at a
+// row and a column that count from 0, and its column is -1 if its line has no square before it.
+pub spec data Bar { line: Int, character: Int, row: Int, column: Int, direction: Direction }
+
+spec fn is_letter(character: Char) -> Bool {
+  unicode.is_letter(character) and not unicode.is_default_ignorable(character)
+}
+
+pub spec fn is_allowed(character: Char) -> Bool {
+  is_letter(character) or character is '#' | '|' | '_' | ' ' | '\t'
+}
+
+// Returns a capital for each letter on a line, and none for each black square.
+pub spec fn squares_in(line: [Char]) -> [Char?] {
+  line
+    .filter(character => character == '#' or is_letter(character))
+    .map(character => content_of(character))
+}
+
+spec fn content_of(character: Char) -> Char? {
+  if character == '#' { return none }
+  folded = unicode.fold_char(character)
+  if folded == 'ß' { 'ẞ' } else { unicode.upper_char(folded) }
+}
+
+// A line with no squares isn't a row.
+pub spec fn rows_in(lines: [List<Char>]) -> [List<Char?>] {
+  lines.map(line => squares_in(line)).filter(squares => squares.size > 0)
+}
+
+pub spec fn bars_in(lines: [List<Char>]) -> [Bar] {
+  last = lines.last() else return []
+  above = lines[..lines.size - 1]
+  bars_in(above) + bars_in_line(last, lines.size, rows_in(above).size)
+}
+
+pub spec fn bars_in_line(text: [Char], line: Int, row: Int) -> [Bar] {
+  last = text.last() else return []
+  before = text[..text.size - 1]
+  earlier = bars_in_line(before, line, row)
+  if last is not '|' | '_' { return earlier }
+  direction: Direction = if last == '|' { :across } else { :down }
+  earlier
+    + [Bar { line, character: text.size, row, column: squares_in(before).size - 1, direction }]
+}
+
+// Whether the lines have no stray character, and make a rectangle with at least one letter.
+pub spec fn is_filled_rectangle(lines: [List<Char>]) -> Bool {
+  rows = rows_in(lines)
+  (every line in lines {
+    every character in line { is_allowed(character) }
+  })
+    and (every row in rows { row.size == rows[0].size })
+    and any row in rows {
+      any square in row { square is not none }
+    }
+}
+
+// Returns a grid's squares in the form that `rows_in` has.
+pub spec fn letters_of(rows: [List<Square>]) -> [List<Char?>] {
+  rows.map(squares => squares.map(square => square.letter))
+}
