@@ -1,7 +1,8 @@
 // What a grid's file means, for claims to use. README.md gives the format. As in terms.stet, none
 // of this calls the code that it judges.
 import unicode
-import ./grid { Direction, Square }
+import ./grid { Direction, Grid, Place, Square }
+import ./terms { is_barred }
 
 // A bar as it's written, at a line and a character that count from 1. It follows the square at a
 // row and a column that count from 0, and its column is -1 if its line has no square before it.
@@ -64,4 +65,47 @@ pub spec fn is_filled_rectangle(lines: [List<Char>]) -> Bool {
 // Returns a grid's squares in the form that `rows_in` has.
 pub spec fn letters_of(rows: [List<Square>]) -> [List<Char?>] {
   rows.map(squares => squares.map(square => square.letter))
+}
+
+pub spec fn lies_between_letters(bar: Bar, rows: [List<Char?>]) -> Bool {
+  has_letter(rows, bar.row, bar.column) and match bar.direction {
+    :across => has_letter(rows, bar.row, bar.column + 1)
+    :down => has_letter(rows, bar.row + 1, bar.column)
+  }
+}
+
+spec fn has_letter(rows: [List<Char?>], row: Int, column: Int) -> Bool {
+  0 <= row < rows.size and 0 <= column < rows[row].size and rows[row][column] is not none
+}
+
+pub spec fn is_among(bars: [Bar], row: Int, column: Int, direction: Direction) -> Bool {
+  any bar in bars {
+    bar.row == row and bar.column == column and bar.direction == direction
+  }
+}
+
+// Whether an earlier bar is in the same place as the one at `index`.
+pub spec fn is_repeat(bars: [Bar], index: Int) -> Bool {
+  0 <= index < bars.size
+    and is_among(bars[..index], bars[index].row, bars[index].column, bars[index].direction)
+}
+
+pub spec fn are_well_placed(bars: [Bar], rows: [List<Char?>]) -> Bool {
+  every index, bar in bars {
+    lies_between_letters(bar, rows) and not is_repeat(bars, index)
+  }
+}
+
+pub spec fn is_valid(lines: [List<Char>]) -> Bool {
+  is_filled_rectangle(lines) and are_well_placed(bars_in(lines), rows_in(lines))
+}
+
+// Whether a grid has these bars and no others.
+pub spec fn has_just(grid: Grid, bars: [Bar]) -> Bool {
+  every place: Place {
+    is_barred(grid, place.row, place.column, :across)
+        == is_among(bars, place.row, place.column, :across)
+      and is_barred(grid, place.row, place.column, :down)
+        == is_among(bars, place.row, place.column, :down)
+  }
 }

@@ -2,8 +2,10 @@
 import unicode
 import ./grid { Direction, Grid, Place, Square }
 import ./notation {
-  Bar, bars_in, bars_in_line, is_allowed, is_filled_rectangle, letters_of, rows_in, squares_in,
+  Bar, are_well_placed, bars_in, bars_in_line, has_just, is_allowed, is_filled_rectangle, is_repeat,
+  is_valid, letters_of, lies_between_letters, rows_in, squares_in,
 }
+import ./terms { has_bars_only_between_letters }
 
 // Lines and characters count from 1, as in an editor.
 pub data Position { line: Int, character: Int }
@@ -41,9 +43,20 @@ fn describe(character: Char) -> Text {
 }
 
 pub fn read_grid(input: [u8]) -> Grid {
+  claim if decode(input) returns lines {
+    succeeds == is_valid(lines)
+      and if succeeds {
+        letters_of(result.rows) == rows_in(lines) and has_just(result, bars_in(lines))
+      }
+  } else {
+    fails
+  }
+
+  claim if succeeds { has_bars_only_between_letters(result) }
+
   var bars = List<BarMark>()
   var grid = read_squares(decode(input), edit bars)
-  for bar in bars { add_bar(edit grid, bar) }
+  add_bars(edit grid, bars)
   grid
 }
 
@@ -78,6 +91,24 @@ fn read_squares(lines: [List<Char>], edit bars: List<BarMark>) -> Grid {
 
   if not rows.any(row => row.any(square => square.letter is not none)) { fail Problem.no_letters }
   Grid { width: rows[0].size, rows }
+}
+
+fn add_bars(edit grid: Grid, bars: [BarMark]) {
+  proved require every squares in grid.rows { has_no_bars(squares) }
+  spec written = as_written(bars)
+  spec letters = letters_of(old grid.rows)
+  claim succeeds == are_well_placed(written, letters)
+  claim if succeeds { letters_of(grid.rows) == letters and has_just(grid, written) }
+
+  for index, bar in bars {
+    invariant letters_of(grid.rows) == letters
+    invariant has_just(grid, written[..index])
+    invariant every i in 0..index {
+      lies_between_letters(written[i], letters) and not is_repeat(written, i)
+    }
+
+    add_bar(edit grid, bar)
+  }
 }
 
 fn add_bar(edit grid: Grid, bar: BarMark) {

@@ -63,6 +63,17 @@ pub spec fn is_barred(grid: Grid, row: Int, column: Int, direction: Direction) -
   }
 }
 
+pub spec fn has_bars_only_between_letters(grid: Grid) -> Bool {
+  every place: Place {
+    (not is_barred(grid, place.row, place.column, :across)
+        or (is_white(grid, place.row, place.column)
+          and is_white(grid, place.row, place.column + 1)))
+      and (not is_barred(grid, place.row, place.column, :down)
+        or (is_white(grid, place.row, place.column)
+          and is_white(grid, place.row + 1, place.column)))
+  }
+}
+
 pub spec fn is_unmatched_black(grid: Grid, place: Place) -> Bool {
   is_black(grid, place.row, place.column)
     and not is_black(grid, grid.rows.size - 1 - place.row, grid.width - 1 - place.column)
