@@ -2,6 +2,7 @@
 // of this calls the code that it judges.
 import unicode
 import ./grid { Direction, Grid, Place, Square }
+import ./reader { Position, Problem }
 import ./terms { is_barred }
 
 // A bar as it's written, at a line and a character that count from 1. It follows the square at a
@@ -108,4 +109,40 @@ pub spec fn has_just(grid: Grid, bars: [Bar]) -> Bool {
       and is_barred(grid, place.row, place.column, :down)
         == is_among(bars, place.row, place.column, :down)
   }
+}
+
+// Whether a file has this mistake, at the line and the character that it gives.
+pub spec fn has_mistake(lines: [List<Char>], problem: Problem) -> Bool {
+  rows = rows_in(lines)
+  bars = bars_in(lines)
+  match problem {
+    :not_utf8(_) => false
+    :no_letters => every row in rows {
+      every square in row { square is none }
+    }
+    :unknown_character(position, found) => 1 <= position.line <= lines.size
+      and lines[position.line - 1].get(position.character - 1) == found
+      and not is_allowed(found)
+    :uneven_row(line, squares, expected) => 1 <= line <= lines.size
+      and squares == squares_in(lines[line - 1]).size
+      and squares > 0
+      and rows.size > 0
+      and expected == rows[0].size
+      and squares != expected
+    :misplaced_bar(_) | :repeated_bar(_) => has_bar_mistake(bars, rows, problem)
+  }
+}
+
+pub spec fn has_bar_mistake(bars: [Bar], rows: [List<Char?>], problem: Problem) -> Bool {
+  any index, bar in bars {
+    match problem {
+      :misplaced_bar(position) => is_at(bar, position) and not lies_between_letters(bar, rows)
+      :repeated_bar(position) => is_at(bar, position) and is_repeat(bars, index)
+      else => false
+    }
+  }
+}
+
+spec fn is_at(bar: Bar, position: Position) -> Bool {
+  bar.line == position.line and bar.character == position.character
 }

@@ -2,8 +2,8 @@
 import unicode
 import ./grid { Direction, Grid, Place, Square }
 import ./notation {
-  Bar, are_well_placed, bars_in, bars_in_line, has_just, is_allowed, is_filled_rectangle, is_repeat,
-  is_valid, letters_of, lies_between_letters, rows_in, squares_in,
+  Bar, are_well_placed, bars_in, bars_in_line, has_bar_mistake, has_just, has_mistake, is_allowed,
+  is_filled_rectangle, is_repeat, is_valid, letters_of, lies_between_letters, rows_in, squares_in,
 }
 import ./terms { has_bars_only_between_letters }
 
@@ -43,16 +43,20 @@ fn describe(character: Char) -> Text {
 }
 
 pub fn read_grid(input: [u8]) -> Grid {
-  claim if decode(input) returns lines {
-    succeeds == is_valid(lines)
-      and if succeeds {
-        letters_of(result.rows) == rows_in(lines) and has_just(result, bars_in(lines))
-      }
-  } else {
-    fails
+  // Just the valid files are read, and the grid has the squares and the bars that were written.
+  claim succeeds == (decode(input) returns lines and is_valid(lines))
+  claim if succeeds {
+    decode(input) returns lines
+      and letters_of(result.rows) == rows_in(lines)
+      and has_just(result, bars_in(lines))
   }
 
   claim if succeeds { has_bars_only_between_letters(result) }
+
+  // A refusal never sends the constructor to the wrong place.
+  claim if fails problem {
+    if decode(input) returns lines { has_mistake(lines, problem) } else { problem is :not_utf8(_) }
+  }
 
   var bars = List<BarMark>()
   var grid = read_squares(decode(input), edit bars)
@@ -69,6 +73,7 @@ fn read_squares(lines: [List<Char>], edit bars: List<BarMark>) -> Grid {
   }
 
   claim if succeeds { as_written(bars) == as_written(old bars) + bars_in(lines) }
+  claim if fails problem { has_mistake(lines, problem) }
 
   var rows = List<List<Square>>()
   for index, text in lines {
@@ -99,6 +104,7 @@ fn add_bars(edit grid: Grid, bars: [BarMark]) {
   spec letters = letters_of(old grid.rows)
   claim succeeds == are_well_placed(written, letters)
   claim if succeeds { letters_of(grid.rows) == letters and has_just(grid, written) }
+  claim if fails problem { has_bar_mistake(written, letters, problem) }
 
   for index, bar in bars {
     invariant letters_of(grid.rows) == letters
@@ -126,6 +132,17 @@ fn add_bar(edit grid: Grid, bar: BarMark) {
 
 // The text is normalized, so that a letter and an accent that was typed after it fill one square.
 fn decode(input: [u8]) -> List<List<Char>> {
+  claim succeeds == (input.utf8() is not none)
+  claim if input.utf8() is some(text) {
+    succeeds and result == unicode.nfc(text).lines().map(line => line.chars.remaining())
+  }
+
+  claim if fails problem {
+    problem is :not_utf8(line)
+      and 1 <= line <= input.parts('\n').size
+      and input.parts('\n')[line - 1].utf8() is none
+  }
+
   if input.utf8() is some(text) {
     return unicode.nfc(text).lines().map(line => line.char_list())
   }
