@@ -27,9 +27,31 @@ fn report_error(exit_code: u8, message: Str) -> u8 {
 }
 
 fn main() -> u8 {
+  // What's audited is what was read, and only an audit or the help can end with 0.
+  claim before print_audit(audited) { last io.Reader.read_all returned input and audited == input }
+  claim every print_audit(_) returned code { result == code }
+  claim print_audit called or cli.report called or result == 2
+
   options = cli.read<Options>("crossword-audit") catch e { return cli.report(e) }
   input = io.reader_or_stdin(options.file.path()).read_all() catch e {
     return report_error(exit_bad_input, "{e}")
+  }
+
+  print_audit(input)
+}
+
+// Returns the exit code. The claims give the codes as README.md does, and not by their constants.
+fn print_audit(input: [u8]) -> u8 {
+  // A file that's refused gets no report.
+  claim (result == 2) == (reader.read_grid(input) fails _)
+  claim if result == 2 { io.printed() == "" }
+
+  // Any other gets its whole report and the code of its verdict, unless the output is lost.
+  claim (result == 3) == (io.with_stdout failed _)
+  claim if reader.read_grid(input) returns grid and result != 3 {
+    findings = audit.audit(grid)
+    io.printed() == report.render(grid, findings)
+      and result == if findings.fault_count() == 0 { 0 } else { 1 }
   }
 
   grid = reader.read_grid(input) catch problem {
