@@ -22,6 +22,8 @@ pub data Audit {
 }
 
 pub fn audit(grid: Grid) -> Audit {
+  claim never panics
+
   // A grid passes exactly when it meets all four checks.
   claim (result.fault_count() == 0)
     == (is_symmetric(grid)

@@ -43,6 +43,9 @@ fn describe(character: Char) -> Text {
 }
 
 pub fn read_grid(input: [u8]) -> Grid {
+  claim terminates
+  claim never panics
+
   // Just the valid files are read, and the grid has the squares and the bars that were written.
   claim succeeds == (decode(input) returns lines and is_valid(lines))
   claim if succeeds {
@@ -132,6 +135,7 @@ fn add_bar(edit grid: Grid, bar: BarMark) {
 
 // The text is normalized, so that a letter and an accent that was typed after it fill one square.
 fn decode(input: [u8]) -> List<List<Char>> {
+  claim never panics
   claim succeeds == (input.utf8() is not none)
   claim if input.utf8() is some(text) {
     succeeds and result == unicode.nfc(text).lines().map(line => line.chars.remaining())
@@ -147,6 +151,7 @@ fn decode(input: [u8]) -> List<List<Char>> {
     return unicode.nfc(text).lines().map(line => line.char_list())
   }
 
+  proof is_utf8_by_lines(input)
   index = input.split('\n').list().find_where(line => line.utf8() is none)
     else panic("text that isn't UTF-8 has a line that isn't")
   fail Problem.not_utf8(index + 1)
@@ -214,4 +219,22 @@ spec fn as_written(bars: [BarMark]) -> [Bar] {
 
 spec fn has_no_bars(squares: [Square]) -> Bool {
   every square in squares { not square.has_bar_right and not square.has_bar_below }
+}
+
+proof fn is_utf8_by_lines(input: [u8]) {
+  decreases input.size
+  claim if every line in input.parts('\n') { is_utf8(line) } { is_utf8(input) }
+
+  end = input.find_or_end('\n')
+  if end < input.size {
+    first = input[..end]
+    rest = input[end + 1..]
+    prove input == first + ['\n'] + rest
+    parts_join(first, '\n', rest)
+    is_utf8_by_lines(rest)
+    if is_utf8(first) and is_utf8(rest) {
+      utf8_join(first, ['\n'])
+      utf8_join(first + ['\n'], rest)
+    }
+  }
 }
