@@ -93,6 +93,35 @@ fn number(word: Word, words: [Word]) -> Int {
 
 fn location(point: Point) -> Text { "row {point.0 / 2 + 1}, column {point.1 / 2 + 1}" }
 
+// Draws the picture inside a frame. Each of its squares becomes three characters on two lines.
+fn Picture.drawing(self, words: [Word]) -> Text {
+  var text = ""
+  for y in -1..=@height {
+    for line in 0..if y % 2 == 0 { 2 } else { 1 } {
+      for x in -1..=@width { text.add(@piece((y, x), line, words)) }
+      text.add("\n")
+    }
+  }
+
+  text
+}
+
+fn Picture.piece(self, point: Point, line: Int, words: [Word]) -> Text {
+  (y, x) = point
+  is_wall = y == -1 or y == @height or x == -1 or x == @width or @at(point) != ' '
+  match (y % 2 == 0, x % 2 == 0) {
+    (false, false) => "+"
+    (false, true) => if is_wall { "---" } else { "   " }
+    (true, false) => if is_wall { "|" } else { " " }
+    (true, true) if not @is_letter(point) => "###"
+    (true, true) if line == 1 => " {@at(point)} "
+    (true, true) => match words.first_where(word => word.points[0] == point) {
+      some(word) => "{number(word, words)}".pad_end(3)
+      none => "   "
+    }
+  }
+}
+
 fn listing(title: Str, words: [Word]) -> Text {
   chosen = words.filter(word => word.direction == title.lower_ascii())
   widest = chosen.map(word => "{number(word, words)}".size).max() else return "{title}: none\n"
@@ -173,10 +202,10 @@ fn Picture.unchecked(self, words: [Word]) -> List<Text> {
   faults
 }
 
-// Returns all of the report that comes after the drawing.
+// Returns the whole report, for a grid with no more than 999 numbers.
 pub fn Picture.report(self) -> Text {
   words = @words()
-  var text = "{listing("Across", words)}\n{listing("Down", words)}\n", total = 0
+  var text = "{@drawing(words)}\n{listing("Across", words)}\n{listing("Down", words)}\n", total = 0
   checks = [
     ("Symmetry", @asymmetries()),
     ("Connection", @cut_off(words)),

@@ -1,4 +1,5 @@
 // These compare the report on a grid's text with the model's.
+import random
 import ./audit as auditor
 import ./model { Cell, Content }
 import ./reader { read_grid }
@@ -13,11 +14,36 @@ fn expect_agreement(rows: [List<Cell>]) {
   }
 
   grid = read_grid(picture.file())
-  expect render(grid, auditor.audit(grid)).cut_text("\n\n").1 == picture.report()
+  expect render(grid, auditor.audit(grid)) == picture.report()
 }
 
 test "matches the model on any grid" (height: Side, width: Side, cells: [Cell; 49]) {
   expect_agreement(List.filled_by(height, row => copy cells[row * width..(row + 1) * width]))
+}
+
+// The grids above are mostly walls. These have long words and numbers of three digits, and are
+// symmetric but for the one square that's changed.
+test "matches the model on a full-size grid" (seed: u64, changed: u16, replacement: Cell) {
+  side = 21
+  var rng = random.new(seed)
+  var cells = List.filled_by(side * side, _ => Cell {
+    content: if rng.below(2) == 0 { :a } else { :b },
+    bar_right: false,
+    bar_below: false,
+  })
+
+  for _ in 0..50 {
+    index = rng.below(cells.size - side)
+    opposite = cells.size - 1 - index
+    match rng.below(3) {
+      0 => for at in [index, opposite] { cells[at].content = :black }
+      1 => for at in [index, opposite - 1] { cells[at].bar_right = true }
+      else => for at in [index, opposite - side] { cells[at].bar_below = true }
+    }
+  }
+
+  cells[Int(changed) % cells.size] = replacement
+  expect_agreement(List.filled_by(side, row => copy cells[row * side..(row + 1) * side]))
 }
 
 test "matches the model on every pattern of six squares" {
