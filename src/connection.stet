@@ -80,6 +80,7 @@ fn area_around(grid: Grid, start: Place) -> List<Place> {
   proved require is_white(grid, start.row, start.column)
   claim is_connected(grid, result) and is_sealed(grid, result) and result[0] == start
   claim every place in result { is_white(grid, place.row, place.column) }
+  claim result.all_distinct(place => place)
 
   reached = graph.reachable([start], place => neighbors(grid, place))
   area = reached.keys()

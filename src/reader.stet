@@ -80,6 +80,7 @@ fn read_squares(lines: [List<Char>], edit bars: List<BarMark>) -> Grid {
 
   var rows = List<List<Square>>()
   for index, text in lines {
+    // The rows and the bars so far are those of the lines so far.
     invariant letters_of(rows) == rows_in(lines[..index])
     invariant as_written(bars) == as_written(old bars) + bars_in(lines[..index])
     invariant every squares in rows { squares.size == rows[0].size and has_no_bars(squares) }
@@ -226,15 +227,5 @@ proof fn is_utf8_by_lines(input: [u8]) {
   claim if every line in input.parts('\n') { is_utf8(line) } { is_utf8(input) }
 
   end = input.find_or_end('\n')
-  if end < input.size {
-    first = input[..end]
-    rest = input[end + 1..]
-    prove input == first + ['\n'] + rest
-    parts_join(first, '\n', rest)
-    is_utf8_by_lines(rest)
-    if is_utf8(first) and is_utf8(rest) {
-      utf8_join(first, ['\n'])
-      utf8_join(first + ['\n'], rest)
-    }
-  }
+  if end < input.size { is_utf8_by_lines(input[end + 1..]) }
 }
