@@ -27,10 +27,13 @@ fn report_error(exit_code: u8, message: Str) -> u8 {
 }
 
 fn main() -> u8 {
-  // What's audited is what was read, and only an audit or the help can end with 0.
+  // Whatever is read is audited, and gives the exit code. Input that can't be read gives 2.
   claim before print_audit(audited) { last io.Reader.read_all returned input and audited == input }
   claim every print_audit(_) returned code { result == code }
-  claim print_audit called or cli.report called or result == 2
+  claim after io.Reader.read_all(_, _) returned _ { print_audit called }
+  claim if print_audit never called and cli.report never called {
+    result == 2 and (io.reader_or_stdin failed _ or io.Reader.read_all failed _)
+  }
 
   options = cli.read<Options>("crossword-audit") catch e { return cli.report(e) }
   input = io.reader_or_stdin(options.file.path()).read_all() catch e {
