@@ -19,6 +19,8 @@
 5. Every answer that's used more than once is reported with all its uses, across or down.
 6. A letter is reported as unchecked exactly when it lacks an across word or a down word.
 7. A grid with a fault never passes, and a file that can't be understood is refused, not guessed at.
+8. The grid that's audited is the one in the file, and each of its bars lies between two letters.
+9. Each fault is reported once, and counted once.
 
 ## Other rules
 - A grid may be any rectangle, but needs at least one letter.
@@ -26,7 +28,8 @@
   nor is a combining mark that doesn't compose with its letter into one character. An invisible
   filler, such as U+3164, is refused as an unfilled square is.
 - `.` is refused, since some formats use it for a black square and others for an unfilled one.
-- Only the first mistake that's found in a file is reported, and no audit is printed with it.
+- Only the first mistake that's found in a file is reported, and no audit is printed with it. In its
+  position, a letter and an accent that was typed after it count as one character.
 - Answers are shown and compared in capitals, and accents count, so ÉTÉ doesn't repeat ETE. The
   capital of ß is ẞ, which fills one square.
 - A repeated answer is one fault however often it's used, and a cut-off area is one fault however

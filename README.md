@@ -62,20 +62,48 @@ wrong length, is refused with its line in the file. This is examples/barred.txt:
     2 faults found.
 
 ## What's proved and what's tested
-These are proved of what the audit finds, for every grid on which it finishes. src/terms.stet
-defines the terms.
+The proofs are about runs that finish. src/notation.stet says what a file means, and src/terms.stet
+defines the spec's terms.
+
+**Proved of reading a file**
+- A file is read exactly when it's UTF-8, has no stray character, makes a rectangle with at least one
+  letter, and has each bar once and between two letters.
+- The grid has just the letters, black squares and bars that were written, where they were written.
+- A refusal is for a mistake that the file has, at the line and character that it gives.
+- Reading always ends, and never panics.
+
+These take Stet's libraries as given for splitting lines, composing accents, and what Unicode calls a
+letter or its capital. That a letter reads the same in either case is tested, on all of Unicode.
+
+**Proved of what the audit finds**
 - Every word of two or more letters is listed once, and runs exactly from one edge, black square or
   bar to the next.
 - Numbers go in reading order to just the squares that begin an entry, one to a square, and each
-  entry has the number of its first square.
-- The black squares and bars that are found are exactly those with no partner after a half turn.
-- The letters are divided into areas that are each connected and have no way out, and all but one
-  of those count as cut off.
-- Any two entries with the same answer are found, and no answer that's used once is.
-- The unchecked squares are exactly the letters that lack an across word or a down word.
-- A grid has no faults exactly when it's symmetric, is in one piece, repeats no answer and has no
-  unchecked square.
+  entry has the number of its first square. The numbers worked out for the drawing are the same.
+- The black squares, the bars on the right and the bars below that are found are exactly those with
+  no partner after a half turn. Each is listed once, with its own kind, in reading order.
+- The letters are divided into areas that are each connected and have no way out, with each letter in
+  one area, once. All count as cut off but the largest, or of those that tie, the one that begins
+  first in reading order.
+- Each answer that's used more than once is listed once, with all its uses, and no other answer is.
+- The unchecked squares are exactly the letters that lack an across word or a down word, each listed
+  once, in reading order.
+- The count of faults has one for each of those, and is zero exactly when the grid is symmetric, is
+  in one piece, repeats no answer and has no unchecked square.
+- The audit never panics, though it could run out of memory. That it ends is only tested.
 
-Reading the file, choosing the largest area as the main one, the text of the report, the drawing and
-the exit codes are only tested. The tests compare the report with an independent model's, on
-generated grids and on every pattern of six squares, and run a grid of a million squares.
+**Proved of the command**
+- Input that can't be read exits with 2. So does a file that's refused, and it gets no report.
+- For any other file, the report on its own audit is printed whole, and the exit code is 0 if it has
+  no faults and 1 if it has some. If writing the report fails, the code is 3.
+
+**Only tested**
+- The text of the report and of the drawing, including how rows, columns and numbers are written
+  there, the partner that's named for a square or a bar, and that writing them never panics. The
+  whole report, drawing included, is compared with an independent model's on generated grids of up
+  to 7 by 7 and of 21 by 21, and on every pattern of six squares.
+- The wording of refusals, the command line, and opening the file that it names.
+- Very large grids. A script runs one of a million squares.
+
+No rule rests on a check at run time. The few such checks that remain are for bugs, as in writing out
+a repeated answer that has no entries.
