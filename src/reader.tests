@@ -22,6 +22,12 @@ test "an accented letter fills one square, however it was typed" {
   expect read_grid("ÉЖ").width == 2
 }
 
+test "a Bengali, Hindi or Yiddish letter with a dot or a point fills one square" {
+  letter = each('\u{9dc}', '\u{95d}', '\u{fb2e}')
+  expect read_grid("{letter}|A").rows
+    == [[Square { letter, has_bar_right: true }, Square { letter: 'A' }]]
+}
+
 test "any two letters that differ only in case are read as the same capital" {
   expect read_grid(each("ß", "ẞ")).rows[0][0].letter == 'ẞ'
   for code in 0..=0x10ffff {
