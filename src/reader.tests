@@ -28,6 +28,30 @@ test "a Bengali, Hindi or Yiddish letter with a dot or a point fills one square"
     == [[Square { letter, has_bar_right: true }, Square { letter: 'A' }]]
 }
 
+// Every character that Unicode calls a letter.
+fn all_letters() -> List<Char> {
+  var letters = List<Char>()
+  for code in 0..=0x10ffff {
+    if Char.of(u32(code)) is some(letter) and unicode.is_letter(letter) { letters.push(letter) }
+  }
+
+  letters
+}
+
+test "every visible letter fills one square as itself, whether it's typed whole or in parts" {
+  for letter in all_letters().filter(letter => not unicode.is_default_ignorable(letter)) {
+    parts = unicode.nfd("{letter}")
+    grid = read_grid("{letter}|{parts}")
+    expect grid.width == 2
+    expect grid.rows[0][0].letter == grid.rows[0][1].letter
+
+    // Only its case may change.
+    held = grid.rows[0][0].letter else panic("a letter was read as a black square")
+    expect unicode.nfd(unicode.upper("{held}")) == unicode.nfd(unicode.upper("{letter}"))
+      or unicode.equals_no_case("{held}", "{letter}")
+  }
+}
+
 test "any two letters that differ only in case are read as the same capital" {
   expect read_grid(each("ß", "ẞ")).rows[0][0].letter == 'ẞ'
   for code in 0..=0x10ffff {
