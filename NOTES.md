@@ -24,9 +24,10 @@
 
 ## Other rules
 - A grid may be any rectangle, but needs at least one letter.
-- A square holds one Unicode letter. Digits, and several letters in one square, aren't supported, and
-  nor is a combining mark that doesn't compose with its letter into one character. An invisible
-  filler, such as U+3164, is refused as an unfilled square is.
+- A square holds one Unicode letter, which may be typed whole or as a letter and its marks. Digits,
+  and several letters in one square, aren't supported, and nor is a letter with a mark if Unicode has
+  no one character for the two. An invisible filler, such as U+3164, is refused as an unfilled
+  square is.
 - `.` is refused, since some formats use it for a black square and others for an unfilled one.
 - Only the first mistake that's found in a file is reported, and no audit is printed with it. In its
   position, a letter and an accent that was typed after it count as one character.

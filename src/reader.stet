@@ -1,6 +1,7 @@
 // Reads a grid from its text. README.md describes the format.
 import unicode
 import ./grid { Direction, Grid, Place, Square }
+import ./letters { rejoin }
 import ./notation {
   Bar, are_well_placed, bars_in, bars_in_line, has_bar_mistake, has_just, has_mistake, is_allowed,
   is_filled_rectangle, is_repeat, is_valid, letters_of, lies_between_letters, rows_in, squares_in,
@@ -139,7 +140,7 @@ fn decode(input: [u8]) -> List<List<Char>> {
   claim never panics
   claim succeeds == (input.utf8() is not none)
   claim if input.utf8() is some(text) {
-    succeeds and result == unicode.nfc(text).lines().map(line => line.chars.remaining())
+    succeeds and result == unicode.nfc(text).lines().map(line => rejoin(line.chars.remaining()))
   }
 
   claim if fails problem {
@@ -149,7 +150,7 @@ fn decode(input: [u8]) -> List<List<Char>> {
   }
 
   if input.utf8() is some(text) {
-    return unicode.nfc(text).lines().map(line => line.char_list())
+    return unicode.nfc(text).lines().map(line => rejoin(line.char_list()))
   }
 
   proof is_utf8_by_lines(input)

@@ -52,6 +52,19 @@ test "every visible letter fills one square as itself, whether it's typed whole 
   }
 }
 
+test "a letter's marks may come in either order" {
+  expect read_grid(each("ש\u{5bc}\u{5c1}", "ש\u{5c1}\u{5bc}", "\u{fb2a}\u{5bc}")).rows
+    == [[Square { letter: '\u{fb2c}' }]]
+}
+
+test "a mark that makes no one letter with what's before it is refused with its position" {
+  before = each("A", "#", "|", " ", "\u{95d}", "\u{922}\u{93c}")
+  expect read_grid("\u{9dc}{before}\u{93c}B") fails :unknown_character(
+    Position { line: 1, character: 3 },
+    '\u{93c}',
+  )
+}
+
 test "any two letters that differ only in case are read as the same capital" {
   expect read_grid(each("ß", "ẞ")).rows[0][0].letter == 'ẞ'
   for code in 0..=0x10ffff {
