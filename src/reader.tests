@@ -101,6 +101,13 @@ test "an invisible filler doesn't fill a square, though Unicode calls it a lette
       + "but found U+{shown}"
 }
 
+test "a hieroglyphic blank doesn't fill a square either" {
+  (blank, shown) = each(("\u{13441}", "13441"), ("\u{13442}", "13442"))
+  expect refusal("A{blank}\nCD")
+    == "line 1, character 2: expected a letter, # for a black square, or | or _ for a bar, "
+      + "but found U+{shown}"
+}
+
 test "a bar belongs to the letter before it" {
   grid = read_grid(each("A_|B C\nD E|F", "A|_BC\nDE|F", "A _ | B C\n\nD E | F"))
   expect grid.rows.map(row => row.map(square => square.has_bar_right))
