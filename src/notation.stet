@@ -10,7 +10,12 @@ import ./terms { is_barred }
 pub spec data Bar { line: Int, character: Int, row: Int, column: Int, direction: Direction }
 
 spec fn is_letter(character: Char) -> Bool {
-  unicode.is_letter(character) and not unicode.is_default_ignorable(character)
+  unicode.is_letter(character) and not is_invisible(character)
+}
+
+// Unicode has no property for the two hieroglyphs that are drawn as empty space.
+spec fn is_invisible(character: Char) -> Bool {
+  unicode.is_default_ignorable(character) or character is '\u{13441}' | '\u{13442}'
 }
 
 pub spec fn is_allowed(character: Char) -> Bool {
