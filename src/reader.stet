@@ -197,9 +197,12 @@ fn read_row(text: [Char], line: Int, row: Int, edit bars: List<BarMark>) -> List
   squares
 }
 
-// Unicode counts a few invisible fillers as letters, but a square that has one looks unfilled.
+// Unicode counts a few invisible fillers and two hieroglyphic blanks as letters, but a square that
+// has one looks unfilled.
 fn is_visible_letter(character: Char) -> Bool {
-  unicode.is_letter(character) and not unicode.is_default_ignorable(character)
+  unicode.is_letter(character)
+    and not unicode.is_default_ignorable(character)
+    and character is not '\u{13441}' | '\u{13442}'
 }
 
 // Folding comes first, since a few letters have two capitals. Unicode folds ẞ to ß, but doesn't

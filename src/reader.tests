@@ -28,18 +28,19 @@ test "a Bengali, Hindi or Yiddish letter with a dot or a point fills one square"
     == [[Square { letter, has_bar_right: true }, Square { letter: 'A' }]]
 }
 
-// Every character that Unicode calls a letter.
-fn all_letters() -> List<Char> {
+// Every character that Unicode calls a letter, but for the six that show nothing.
+fn visible_letters() -> List<Char> {
+  invisible = ['\u{115f}', '\u{1160}', '\u{3164}', '\u{ffa0}', '\u{13441}', '\u{13442}']
   var letters = List<Char>()
   for code in 0..=0x10ffff {
     if Char.of(u32(code)) is some(letter) and unicode.is_letter(letter) { letters.push(letter) }
   }
 
-  letters
+  letters.filter(letter => not invisible.has(letter))
 }
 
 test "every visible letter fills one square as itself, whether it's typed whole or in parts" {
-  for letter in all_letters().filter(letter => not unicode.is_default_ignorable(letter)) {
+  for letter in visible_letters() {
     parts = unicode.nfd("{letter}")
     grid = read_grid("{letter}|{parts}")
     expect grid.width == 2
