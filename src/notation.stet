@@ -116,6 +116,13 @@ pub spec fn has_just(grid: Grid, bars: [Bar]) -> Bool {
   }
 }
 
+// Whether the problem gives a line of the file that isn't UTF-8.
+pub spec fn has_bad_encoding(input: [u8], problem: Problem) -> Bool {
+  problem is :not_utf8(line)
+    and 1 <= line <= input.parts('\n').size
+    and input.parts('\n')[line - 1].utf8() is none
+}
+
 // Whether a file has this mistake, at the line and the character that it gives.
 pub spec fn has_mistake(lines: [List<Char>], problem: Problem) -> Bool {
   rows = rows_in(lines)

@@ -3,8 +3,9 @@ import unicode
 import ./grid { Direction, Grid, Place, Square }
 import ./letters { rejoin }
 import ./notation {
-  Bar, are_well_placed, bars_in, bars_in_line, has_bar_mistake, has_just, has_mistake, is_allowed,
-  is_filled_rectangle, is_repeat, is_valid, letters_of, lies_between_letters, rows_in, squares_in,
+  Bar, are_well_placed, bars_in, bars_in_line, has_bad_encoding, has_bar_mistake, has_just,
+  has_mistake, is_allowed, is_filled_rectangle, is_repeat, is_valid, letters_of,
+  lies_between_letters, rows_in, squares_in,
 }
 import ./terms { has_bars_only_between_letters }
 
@@ -59,7 +60,11 @@ pub fn read_grid(input: [u8]) -> Grid {
 
   // A refusal never sends the constructor to the wrong place.
   claim if fails problem {
-    if decode(input) returns lines { has_mistake(lines, problem) } else { problem is :not_utf8(_) }
+    if decode(input) returns lines {
+      has_mistake(lines, problem)
+    } else {
+      has_bad_encoding(input, problem)
+    }
   }
 
   var bars = List<BarMark>()
@@ -143,11 +148,7 @@ fn decode(input: [u8]) -> List<List<Char>> {
     succeeds and result == unicode.nfc(text).lines().map(line => rejoin(line.chars.remaining()))
   }
 
-  claim if fails problem {
-    problem is :not_utf8(line)
-      and 1 <= line <= input.parts('\n').size
-      and input.parts('\n')[line - 1].utf8() is none
-  }
+  claim if fails problem { has_bad_encoding(input, problem) }
 
   if input.utf8() is some(text) {
     return unicode.nfc(text).lines().map(line => rejoin(line.char_list()))
