@@ -7,6 +7,12 @@
   reported. Of two that tie, the one that begins first in reading order is the grid.
 - **What of a bar at the edge or beside a black square?** The spec puts a bar between two lettered
   squares, so the file is refused. Such a bar is likely to be a slip for one that was meant elsewhere.
+- **Should Turkish be read in lower case?** The file doesn't give its language, so i and ı both
+  become I. So kır is reported as repeating kir, and kir isn't seen to repeat KİR. A grid in capitals
+  is audited rightly. The alternative is an option that names the language.
+- **May a square hold more than one letter?** It can't, so a grid with a rebus or a digit can't be
+  audited, and nor can one whose squares need a mark that makes no single character with its letter,
+  as Hindi's कि and Yoruba's ẹ́ do. The alternative is a notation for such squares, such as brackets.
 
 ## Rules that must always hold
 1. Every word of two or more letters is listed once, whole, and never runs through a black square or
@@ -30,8 +36,10 @@
   square is.
 - `.` is refused, since some formats use it for a black square and others for an unfilled one.
 - Only the first mistake that's found in a file is reported, and no audit is printed with it. In its
-  position, a letter and an accent that was typed after it count as one character.
+  position, a letter and an accent that was typed after it count as one character. A stray character
+  is named in Unicode's normal form (NFC), so a Greek question mark is called a semicolon.
 - Answers are shown and compared in capitals, and accents count, so ÉTÉ doesn't repeat ETE. The
-  capital of ß is ẞ, which fills one square.
+  capital of ß is ẞ, which fills one square. Letters that only look alike, such as Latin A and
+  Cyrillic А, are different.
 - A repeated answer is one fault however often it's used, and a cut-off area is one fault however
   large it is.

@@ -11,7 +11,8 @@ It exits with 0 if the grid has no faults, 1 if it has some, 2 if the file can't
 the command line is wrong, and 3 if the report couldn't be written.
 
 ## Writing a grid
-Write one row on each line of a UTF-8 text file. Case, spaces, tabs and blank lines don't matter.
+Write one row on each line of a UTF-8 text file. Case, spaces, tabs and blank lines don't matter,
+but write a Turkish grid in capitals, since i and ı are both read as I.
 
 | Write | For |
 |-|-|
@@ -73,7 +74,8 @@ defines the spec's terms.
 - Reading always ends, and never panics.
 
 These take Stet's libraries as given for splitting lines, composing accents, and what Unicode calls a
-letter or its capital. That a letter reads the same in either case is tested, on all of Unicode.
+letter or its capital. It's only tested, on all of Unicode, that each visible letter fills one square
+whether it's typed whole or in parts, and that each but İ reads the same in either case.
 
 **Proved of what the audit finds**
 - Every word of two or more letters is listed once, and runs exactly from one edge, black square or

@@ -77,6 +77,20 @@ test "any two letters that differ only in case are read as the same capital" {
   }
 }
 
+// This doesn't go by folding, as the reader and the test above do.
+test "every letter but İ reads the same in lower, upper and title case" {
+  differing = visible_letters().filter(letter => {
+    cases = [unicode.lower_char(letter), unicode.upper_char(letter), unicode.title_char(letter)]
+    cases.any(other => other != letter and read_grid("{other}") != read_grid("{letter}"))
+  })
+
+  expect differing == ['İ']
+}
+
+test "Turkish's two i's are told apart only in capitals" {
+  expect read_grid("ıiIİ").rows[0].filter_map(square => square.letter) == ['I', 'I', 'I', 'İ']
+}
+
 test "a file with no letters is refused" {
   expect refusal(each("", " \n\n", "##\n##")) == "the grid has no letters"
 }
