@@ -8,7 +8,8 @@ its row and column, counted from 1 at the top left.
     tmp/crossword-audit examples/blocked.txt    # or - to read standard input
 
 It exits with 0 if the grid has no faults, 1 if it has some, 2 if the file can't be read as a grid or
-the command line is wrong, and 3 if the report couldn't be written.
+the command line is wrong, and 3 if the report couldn't be written. If its output pipe is closed
+early, as by `| head`, it ends quietly with 141.
 
 ## Writing a grid
 Write one row on each line of a UTF-8 text file. Case, spaces, tabs and blank lines don't matter,
@@ -97,7 +98,8 @@ whether it's typed whole or in parts, and that each but İ reads the same in eit
 **Proved of the command**
 - Input that can't be read exits with 2. So does a file that's refused, and it gets no report.
 - For any other file, the report on its own audit is printed whole, and the exit code is 0 if it has
-  no faults and 1 if it has some. If writing the report fails, the code is 3.
+  no faults and 1 if it has some. If writing the report fails, the code is 3, except that a
+  closed pipe ends the run first.
 
 **Only tested**
 - The text of the report and of the drawing, including how rows, columns and numbers are written
