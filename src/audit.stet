@@ -4,6 +4,7 @@ import ./connection
 import ./duplicates
 import ./grid { Grid, Place }
 import ./numbering { Entry }
+import ./style { Rules }
 import ./symmetry
 import ./terms {
   is_connected, is_fully_checked, is_in_reading_order, is_symmetric, is_unchecked, is_unmatched_bar,
@@ -11,6 +12,7 @@ import ./terms {
 }
 
 pub data Audit {
+  rules: Rules?,
   across: List<Entry>,
   down: List<Entry>,
   unmatched_black_squares: List<Place>,
@@ -19,9 +21,11 @@ pub data Audit {
   cut_off_areas: List<List<Place>>,
   repeated_answers: List<List<Entry>>,
   unchecked_squares: List<Place>,
+  short_entries: List<Entry>,
 }
 
-pub fn audit(grid: Grid) -> Audit {
+// With no rules, the grid is audited without a house style.
+pub fn audit(grid: Grid, rules: Rules?) -> Audit {
   claim never panics
 
   // A grid passes exactly when it meets all four checks.
@@ -72,16 +76,18 @@ pub fn audit(grid: Grid) -> Audit {
   proof symmetry.finds_every_asymmetry(grid)
   across = numbering.entries(grid, :across)
   down = numbering.entries(grid, :down)
-  repeated_answers = duplicates.repeated_answers(across + down)
+  entries = across + down
   Audit {
+    rules,
     across,
     down,
     unmatched_black_squares: symmetry.unmatched_black_squares(grid),
     unmatched_bars_right: symmetry.unmatched_bars(grid, :across),
     unmatched_bars_below: symmetry.unmatched_bars(grid, :down),
     cut_off_areas: connection.cut_off_areas(grid),
-    repeated_answers,
+    repeated_answers: duplicates.repeated_answers(entries),
     unchecked_squares: checking.unchecked_squares(grid),
+    short_entries: if rules is some(chosen) { style.short_entries(entries, chosen) } else { [] },
   }
 }
 
@@ -92,4 +98,5 @@ pub fn Audit.fault_count(self) -> Int {
     + @cut_off_areas.size
     + @repeated_answers.size
     + @unchecked_squares.size
+    + @short_entries.size
 }

@@ -1,4 +1,4 @@
-// crossword-audit FILE
+// crossword-audit [OPTIONS] FILE
 //
 // Reads a filled crossword grid, and prints a report on it.
 import cli
@@ -7,6 +7,7 @@ import system
 import ./audit
 import ./reader
 import ./report
+import ./style { MinLength, Rules, Style }
 
 const exit_passed: u8 = 0
 const exit_has_faults: u8 = 1
@@ -17,10 +18,20 @@ const exit_output_lost: u8 = 3
 // Write a row on each line, with a letter for each white square and # for each black one.
 // After a letter, | is a bar on its right, and _ is a bar below it.
 data Options {
-  file: cli.FileOrDash,  // the grid, or - for standard input
+  file: cli.FileOrDash,          // the grid, or - for standard input
+  styles: List<Style>,           // the house style to audit by
+  min_lengths: List<MinLength>,  // replace the style's shortest entry
+} where min_lengths.is_empty() or not styles.is_empty(), "--min-length needs --style"
+
+Options is cli.Cli {
+  file as "FILE", styles as "--style NAME", min_lengths as "--min-length N"
 }
 
-Options is cli.Cli { file as "FILE" }
+// Of an option that's given twice, the last counts. They're kept in lists so that a bad value is
+// refused wherever it comes.
+fn Options.rules(self) -> Rules? {
+  Rules { style: try @styles.last(), min_length: @min_lengths.last() }
+}
 
 fn report_error(exit_code: u8, message: Str) -> u8 {
   io.report(exit_code, "crossword-audit: {system.unquoted_line(message)}")
@@ -28,8 +39,11 @@ fn report_error(exit_code: u8, message: Str) -> u8 {
 
 fn main() -> u8 {
   // Whatever is read is audited, and gives the exit code. Input that can't be read gives 2.
-  claim before print_audit(audited) { last io.Reader.read_all returned input and audited == input }
-  claim every print_audit(_) returned code { result == code }
+  claim before print_audit(audited, _) {
+    last io.Reader.read_all returned input and audited == input
+  }
+
+  claim every print_audit(_, _) returned code { result == code }
   claim after io.Reader.read_all(_, _) returned _ { print_audit called }
   claim if print_audit never called and cli.report never called {
     result == 2 and (io.reader_or_stdin failed _ or io.Reader.read_all failed _)
@@ -40,11 +54,11 @@ fn main() -> u8 {
     return report_error(exit_bad_input, "{e}")
   }
 
-  print_audit(input)
+  print_audit(input, options.rules())
 }
 
 // Returns the exit code. The claims give the codes as README.md does, and not by their constants.
-fn print_audit(input: [u8]) -> u8 {
+fn print_audit(input: [u8], rules: Rules?) -> u8 {
   // A file that's refused gets no report.
   claim (result == 2) == (reader.read_grid(input) fails _)
   claim if result == 2 { io.printed() == "" }
@@ -52,7 +66,7 @@ fn print_audit(input: [u8]) -> u8 {
   // Any other gets its whole report and the code of its verdict, unless the output is lost.
   claim (result == 3) == (io.with_stdout failed _)
   claim if reader.read_grid(input) returns grid and result != 3 {
-    findings = audit.audit(grid)
+    findings = audit.audit(grid, rules)
     io.printed() == report.render(grid, findings)
       and result == if findings.fault_count() == 0 { 0 } else { 1 }
   }
@@ -61,7 +75,7 @@ fn print_audit(input: [u8]) -> u8 {
     return report_error(exit_bad_input, problem.message())
   }
 
-  findings = audit.audit(grid)
+  findings = audit.audit(grid, rules)
   io.with_stdout(print => print(report.render(grid, findings))) catch e {
     return report_error(exit_output_lost, "the report is incomplete: {e}")
   }

@@ -115,3 +115,94 @@ test "a reader that goes away ends the tool with 141" with scenarios {
     expect process.wait_for_exit(1m) == 141
   })
 }
+
+test "the american style keeps unchecked squares as faults, and adds short entries" with scenarios {
+  expected = """
+    +---+---+---+---+
+    |1   2   3  |4  |
+    | C   A   T | H |
+    +   +   +   +   +
+    |5              |
+    | A   R   E   A |
+    +   +   +   +   +
+    |6              |
+    | B   E   A   T |
+    +---+---+---+---+
+
+    Across
+      1  CAT (3)
+      5  AREA (4)
+      6  BEAT (4)
+
+    Down
+      1  CAB (3)
+      2  ARE (3)
+      3  TEA (3)
+      4  HAT (3)
+
+    Style american: 7 entries, 0 black squares, 12 letters, 1 unchecked
+    Symmetry: 1 fault
+      the bar right of row 1, column 3 has no partner right of row 3, column 1
+    Connection: ok
+    Duplicate answers: ok
+    Unchecked squares: 1 fault
+      H at row 1, column 4 has no across word
+    Short entries: 5 faults
+      1 across CAT (row 1, column 1) has 3 letters, and needs 4
+      1 down CAB (row 1, column 1) has 3 letters, and needs 4
+      2 down ARE (row 1, column 2) has 3 letters, and needs 4
+      3 down TEA (row 1, column 3) has 3 letters, and needs 4
+      4 down HAT (row 1, column 4) has 3 letters, and needs 4
+
+    7 faults found.
+
+    """
+
+  with_grid("C A T|H\nA R E A\nB E A T\n", () => {
+    expect run_command("--min-length 4 --style american grid.txt")
+      == CommandResult { exit_code: 1, stdout: expected }
+  })
+}
+
+// Expects the options to be refused, with this message and no report.
+fn expect_refusal(options: Str, message: Str) {
+  with_grid("CAT\nORE\nWEN\n", () => {
+    expect run_command("{options} grid.txt")
+      == CommandResult { exit_code: 2, stderr: "crossword-audit: {message} (see --help)\n" }
+  })
+}
+
+test "an unknown style is refused" with scenarios {
+  expect_refusal(
+    each("--style french", "--style American", "--style=", "--style french --style american"),
+    "--style has to be one of american",
+  )
+}
+
+test "a bad shortest length is refused" with scenarios {
+  (length, problem) = each(
+    ("1", "must be 2 to 99"),
+    ("100", "must be 2 to 99"),
+    ("-3", "must be 2 to 99"),
+    ("1 --min-length 3", "must be 2 to 99"),
+    ("3.5", "has to be an integer"),
+    ("four", "has to be an integer"),
+    ("99999999999999999999", "is out of range"),
+  )
+
+  expect_refusal("--style american --min-length {length}", "--min-length {problem}")
+}
+
+test "--min-length is refused without a style" with scenarios {
+  expect_refusal("--min-length 3", "--min-length needs --style")
+}
+
+test "--min-length can lower the shortest entry or raise it, and the last one counts"
+    with scenarios {
+  with_grid("CAT\nARE\n", () => {
+    expect run_command("--style american grid.txt").stdout.ends_with("\n3 faults found.\n")
+    expect run_command("--style american --min-length 99 grid.txt --min-length 2").exit_code == 0
+    expect run_command("grid.txt --style american --min-length 99").stdout
+      .ends_with("  3 down TE (row 1, column 3) has 2 letters, and needs 99\n\n5 faults found.\n")
+  })
+}

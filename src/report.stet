@@ -4,15 +4,22 @@ import ./checking
 import ./drawing
 import ./grid { Direction, Grid, Place }
 import ./numbering { Entry }
+import ./style { Rules }
 import ./symmetry
 
 pub fn render(grid: Grid, audit: Audit) -> Text {
-  checks: List<Text> = [
+  var checks: List<Text> = [
     check_result("Symmetry", symmetry_faults(grid, audit)),
     check_result("Connection", audit.cut_off_areas.map(cut_off_area)),
     check_result("Duplicate answers", audit.repeated_answers.map(repeated_answer)),
     check_result("Unchecked squares", audit.unchecked_squares.map(place => unchecked(grid, place))),
   ]
+
+  if audit.rules is some(rules) {
+    checks.insert(0, style_line(grid, audit, rules))
+    short = audit.short_entries.map(entry => short_entry(entry, rules))
+    checks.push(check_result("Short entries", short))
+  }
 
   parts: List<Text> = [
     drawing.draw(grid),
@@ -34,6 +41,19 @@ fn entry_list(title: Str, entries: [Entry]) -> Text {
 fn entry_line(entry: Entry, number_width: Int) -> Text {
   number = "{entry.number}".pad_start(number_width)
   "{number}  {entry.word()} ({entry.answer.size})"
+}
+
+// This counts every unchecked square, whether or not it's a fault.
+fn style_line(grid: Grid, audit: Audit, rules: Rules) -> Text {
+  places = grid.places()
+  counts: List<Text> = [
+    (audit.across.size + audit.down.size).with_noun("entry", "entries"),
+    places.count(place => not grid.has_letter(place)).with_noun("black square"),
+    places.count(place => grid.has_letter(place)).with_noun("letter"),
+    "{checking.unchecked_squares(grid).size.with_commas()} unchecked",
+  ]
+
+  "Style {rules.style.name}: {counts.join(", ")}\n"
 }
 
 fn symmetry_faults(grid: Grid, audit: Audit) -> List<Text> {
@@ -82,6 +102,14 @@ fn unchecked(grid: Grid, place: Place) -> Text {
   letter = grid.letter(place) else panic("only a letter can be unchecked")
   missing = Direction.all.filter(direction => not checking.has_word(grid, place, direction))
   "{letter} at {place} has no {missing.map(direction => direction.name).join(" or ")} word"
+}
+
+fn short_entry(entry: Entry, rules: Rules) -> Text {
+  "{entry_name(entry)} has {entry.answer.size} letters, and needs {rules.shortest()}"
+}
+
+fn entry_name(entry: Entry) -> Text {
+  "{entry.number} {entry.direction.name} {entry.word()} ({entry.start})"
 }
 
 fn check_result(title: Str, faults: [Text]) -> Text {

@@ -14,7 +14,7 @@ fn expect_agreement(rows: [List<Cell>]) {
   }
 
   grid = read_grid(picture.file())
-  expect render(grid, auditor.audit(grid)) == picture.report()
+  expect render(grid, auditor.audit(grid, none)) == picture.report()
 }
 
 test "matches the model on any grid" (height: Side, width: Side, cells: [Cell; 49]) {
