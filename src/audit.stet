@@ -1,5 +1,5 @@
 // Gathers all that there is to say about a grid.
-import ./checking
+import ./checking { Checking }
 import ./connection
 import ./duplicates
 import ./grid { Grid, Place }
@@ -20,8 +20,9 @@ pub data Audit {
   unmatched_bars_below: List<Place>,
   cut_off_areas: List<List<Place>>,
   repeated_answers: List<List<Entry>>,
-  unchecked_squares: List<Place>,
+  unchecked_squares: List<Place>,  // just those that are faults
   short_entries: List<Entry>,
+  badly_checked_entries: List<Checking>,
 }
 
 // With no rules, the grid is audited without a house style.
@@ -77,6 +78,12 @@ pub fn audit(grid: Grid, rules: Rules?) -> Audit {
   across = numbering.entries(grid, :across)
   down = numbering.entries(grid, :down)
   entries = across + down
+  (unchecked_squares, badly_checked_entries) = match rules {
+    some(chosen) if chosen.style.allows_unchecked =>
+      (checking.letters_in_no_entry(grid), checking.badly_checked_entries(grid, entries, chosen))
+    else => (checking.unchecked_squares(grid), List<Checking>())
+  }
+
   Audit {
     rules,
     across,
@@ -86,8 +93,9 @@ pub fn audit(grid: Grid, rules: Rules?) -> Audit {
     unmatched_bars_below: symmetry.unmatched_bars(grid, :down),
     cut_off_areas: connection.cut_off_areas(grid),
     repeated_answers: duplicates.repeated_answers(entries),
-    unchecked_squares: checking.unchecked_squares(grid),
+    unchecked_squares,
     short_entries: if rules is some(chosen) { style.short_entries(entries, chosen) } else { [] },
+    badly_checked_entries,
   }
 }
 
@@ -99,4 +107,5 @@ pub fn Audit.fault_count(self) -> Int {
     + @repeated_answers.size
     + @unchecked_squares.size
     + @short_entries.size
+    + @badly_checked_entries.size
 }

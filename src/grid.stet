@@ -24,6 +24,13 @@ pub fn Place.previous(self, direction: Direction) -> Place {
   }
 }
 
+pub fn Place.ahead(self, direction: Direction, steps: Int) -> Place {
+  match direction {
+    :across => Place { row: @row, column: @column + steps }
+    :down => Place { row: @row + steps, column: @column }
+  }
+}
+
 // A square with no letter is black.
 pub data Square { letter: Char?, has_bar_right: Bool = false, has_bar_below: Bool = false }
 

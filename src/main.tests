@@ -175,7 +175,7 @@ fn expect_refusal(options: Str, message: Str) {
 test "an unknown style is refused" with scenarios {
   expect_refusal(
     each("--style french", "--style American", "--style=", "--style french --style american"),
-    "--style has to be one of american",
+    "--style has to be one of american, british",
   )
 }
 
@@ -204,5 +204,172 @@ test "--min-length can lower the shortest entry or raise it, and the last one co
     expect run_command("--style american --min-length 99 grid.txt --min-length 2").exit_code == 0
     expect run_command("grid.txt --style american --min-length 99").stdout
       .ends_with("  3 down TE (row 1, column 3) has 2 letters, and needs 99\n\n5 faults found.\n")
+  })
+}
+
+test "a sound british grid passes" with scenarios {
+  expected = """
+    +---+---+---+---+---+
+    |1       2       3  |
+    | C   R   A   N   E |
+    +   +   +   +   +   +
+    |    ###     ###    |
+    | H  ###  L  ###  A |
+    +   +   +   +   +   +
+    |4                  |
+    | A   L   O   F   T |
+    +   +   +   +   +   +
+    |    ###     ###    |
+    | I  ###  N  ###  E |
+    +   +   +   +   +   +
+    |5                  |
+    | R   O   G   A   N |
+    +---+---+---+---+---+
+
+    Across
+      1  CRANE (5)
+      4  ALOFT (5)
+      5  ROGAN (5)
+
+    Down
+      1  CHAIR (5)
+      2  ALONG (5)
+      3  EATEN (5)
+
+    Style british: 6 entries, 4 black squares, 21 letters, 12 unchecked
+    Symmetry: ok
+    Connection: ok
+    Duplicate answers: ok
+    Unchecked squares: ok
+    Short entries: ok
+    Checking: ok
+
+    No faults found.
+
+    """
+
+  with_grid("CRANE\nH#L#A\nALOFT\nI#N#E\nROGAN\n", () => {
+    expect run_command("--style british grid.txt") == CommandResult { stdout: expected }
+  })
+}
+
+test "a badly checked entry is one fault, with all its reasons" with scenarios {
+  expected = """
+    +---+---+---+---+
+    |1           2  |
+    | S   T   A   R |
+    +   +   +   +   +
+    |    ### ###    |
+    | T  ### ###  O |
+    +   +   +   +   +
+    |    ### ###    |
+    | A  ### ###  B |
+    +   +   +   +   +
+    |    ### ###    |
+    | M  ### ###  I |
+    +   +   +   +   +
+    |3              |
+    | P   A   I   N |
+    +---+---+---+---+
+
+    Across
+      1  STAR (4)
+      3  PAIN (4)
+
+    Down
+      1  STAMP (5)
+      2  ROBIN (5)
+
+    Style british: 4 entries, 6 black squares, 14 letters, 10 unchecked
+    Symmetry: ok
+    Connection: ok
+    Duplicate answers: ok
+    Unchecked squares: ok
+    Short entries: ok
+    Checking: 2 faults
+      1 down STAMP (row 1, column 1) is unchecked at 2, 3, 4: too many (2 allowed); three in a row
+      2 down ROBIN (row 1, column 4) is unchecked at 2, 3, 4: too many (2 allowed); three in a row
+
+    2 faults found.
+
+    """
+
+  with_grid("STAR\nT##O\nA##B\nM##I\nPAIN\n", () => {
+    expect run_command("--style british grid.txt")
+      == CommandResult { exit_code: 1, stdout: expected }
+  })
+}
+
+test "a short entry still checks the letters that it crosses" with scenarios {
+  expected = """
+    +---+---+---+---+---+---+
+    |1       2   3   ### ###|
+    | C   O   L   D  ### ###|
+    +   +   +   +   +   +   +
+    |### ### 4              |
+    |### ###  O   O   Z   E |
+    +---+---+---+---+---+---+
+
+    Across
+      1  COLD (4)
+      4  OOZE (4)
+
+    Down
+      2  LO (2)
+      3  DO (2)
+
+    Style british: 4 entries, 4 black squares, 8 letters, 4 unchecked
+    Symmetry: ok
+    Connection: ok
+    Duplicate answers: ok
+    Unchecked squares: ok
+    Short entries: 2 faults
+      2 down LO (row 1, column 3) has 2 letters, and needs 3
+      3 down DO (row 1, column 4) has 2 letters, and needs 3
+    Checking: 2 faults
+      1 across COLD (row 1, column 1) is unchecked at 1, 2: two at an end
+      4 across OOZE (row 2, column 3) is unchecked at 3, 4: two at an end
+
+    4 faults found.
+
+    """
+
+  with_grid("COLD##\n##OOZE\n", () => {
+    expect run_command("grid.txt --style british")
+      == CommandResult { exit_code: 1, stdout: expected }
+  })
+}
+
+test "a letter in no entry is still a fault in the british style" with scenarios {
+  expected = """
+    +---+---+---+---+
+    |1          |   |
+    | C   A   T | S |
+    +---+---+---+---+
+
+    Across
+      1  CAT (3)
+
+    Down: none
+
+    Style british: 1 entry, 0 black squares, 4 letters, 4 unchecked
+    Symmetry: 1 fault
+      the bar right of row 1, column 3 has no partner right of row 1, column 1
+    Connection: 1 fault
+      an area of 1 square is cut off at row 1, column 4
+    Duplicate answers: ok
+    Unchecked squares: 1 fault
+      S at row 1, column 4 has no across or down word
+    Short entries: ok
+    Checking: 1 fault
+      1 across CAT (row 1, column 1) is unchecked at 1, 2, 3: too many (1 allowed); three in a row; two at an end
+
+    4 faults found.
+
+    """
+
+  with_grid("", () => {
+    expect run_command("--style british -", input: "C A T|S\n")
+      == CommandResult { exit_code: 1, stdout: expected }
   })
 }

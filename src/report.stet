@@ -1,6 +1,6 @@
 // Writes an audit out for a person to read.
 import ./audit { Audit }
-import ./checking
+import ./checking { Checking }
 import ./drawing
 import ./grid { Direction, Grid, Place }
 import ./numbering { Entry }
@@ -19,6 +19,10 @@ pub fn render(grid: Grid, audit: Audit) -> Text {
     checks.insert(0, style_line(grid, audit, rules))
     short = audit.short_entries.map(entry => short_entry(entry, rules))
     checks.push(check_result("Short entries", short))
+    if rules.style.allows_unchecked {
+      badly_checked = audit.badly_checked_entries.map(found => badly_checked_entry(found, rules))
+      checks.push(check_result("Checking", badly_checked))
+    }
   }
 
   parts: List<Text> = [
@@ -106,6 +110,21 @@ fn unchecked(grid: Grid, place: Place) -> Text {
 
 fn short_entry(entry: Entry, rules: Rules) -> Text {
   "{entry_name(entry)} has {entry.answer.size} letters, and needs {rules.shortest()}"
+}
+
+fn badly_checked_entry(found: Checking, rules: Rules) -> Text {
+  var positions = List<Text>()
+  for index, is_unchecked in found.unchecked {
+    if is_unchecked { positions.push("{index + 1}") }
+  }
+
+  reasons: List<Text> = found.reasons.map(reason => match reason {
+    :too_many => "too many ({rules.allowance(found.entry.answer.size)} allowed)"
+    :three_in_a_row => "three in a row"
+    :two_at_an_end => "two at an end"
+  })
+
+  "{entry_name(found.entry)} is unchecked at {positions.join(", ")}: {reasons.join("; ")}"
 }
 
 fn entry_name(entry: Entry) -> Text {

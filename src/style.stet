@@ -1,8 +1,10 @@
 // The house styles, and what each asks of an entry.
 import ./numbering { Entry }
 
-pub table Style | shortest: MinLength {
-  american      | 3
+// A style that allows unchecked letters judges them by the entry, and not square by square.
+pub table Style | shortest: MinLength | allows_unchecked: Bool {
+  american      | 3                   | false
+  british       | 3                   | true
 }
 
 pub type MinLength = Int where 2 <= it <= 99
@@ -10,8 +12,38 @@ pub type MinLength = Int where 2 <= it <= 99
 // A style, and the changes that were asked of it.
 pub data Rules { style: Style, min_length: MinLength? = none }
 
+// The ways in which an entry can be badly checked, in the order that they're reported.
+pub type Reason = too_many | three_in_a_row | two_at_an_end
+
 pub fn Rules.shortest(self) -> MinLength { @min_length else @style.shortest }
+
+// Returns how many letters may be unchecked in an entry of this length.
+pub fn Rules.allowance(self, length: Size) -> Size {
+  match @style {
+    :american => 0
+    :british => length / 2
+  }
+}
 
 pub fn short_entries(entries: [Entry], rules: Rules) -> List<Entry> {
   entries.filter(entry => entry.answer.size < rules.shortest())
 }
+
+// Returns what's wrong with an entry's checking, given whether each of its letters is unchecked.
+pub fn reasons(unchecked: [Bool], rules: Rules) -> List<Reason> {
+  Reason.all.filter(reason => match reason {
+    :too_many => unchecked.count(it => it) > rules.allowance(unchecked.size)
+    :three_in_a_row => rules.style is :british and has_run(unchecked, 3)
+    :two_at_an_end => rules.style is :british and has_two_at_an_end(unchecked)
+  })
+}
+
+fn has_run(unchecked: [Bool], length: Size) -> Bool {
+  for end in length..=unchecked.size {
+    if not unchecked[end - length..end].has(false) { return true }
+  }
+
+  false
+}
+
+fn has_two_at_an_end(unchecked: [Bool]) -> Bool { unchecked is [true, true, ..] | [.., true, true] }
