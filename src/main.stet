@@ -21,7 +21,12 @@ data Options {
   file: cli.FileOrDash,          // the grid, or - for standard input
   styles: List<Style>,           // the house style to audit by
   min_lengths: List<MinLength>,  // replace the style's shortest entry
-} where min_lengths.is_empty() or not styles.is_empty(), "--min-length needs --style"
+  round_up: Bool,                // round the unchecked letters allowed up, and not down
+}
+  where min_lengths.is_empty() or not styles.is_empty(), "--min-length needs --style",
+    not round_up or not styles.is_empty(), "--round-up needs --style",
+    not round_up or styles.last() != :american,
+    "--round-up doesn't apply to --style american, which allows no unchecked letters"
 
 Options is cli.Cli {
   file as "FILE", styles as "--style NAME", min_lengths as "--min-length N"
@@ -30,7 +35,7 @@ Options is cli.Cli {
 // Of an option that's given twice, the last counts. They're kept in lists so that a bad value is
 // refused wherever it comes.
 fn Options.rules(self) -> Rules? {
-  Rules { style: try @styles.last(), min_length: @min_lengths.last() }
+  Rules { style: try @styles.last(), min_length: @min_lengths.last(), rounds_up: @round_up }
 }
 
 fn report_error(exit_code: u8, message: Str) -> u8 {

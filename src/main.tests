@@ -175,7 +175,7 @@ fn expect_refusal(options: Str, message: Str) {
 test "an unknown style is refused" with scenarios {
   expect_refusal(
     each("--style french", "--style American", "--style=", "--style french --style american"),
-    "--style has to be one of american, british",
+    "--style has to be one of american, british, barred",
   )
 }
 
@@ -193,8 +193,16 @@ test "a bad shortest length is refused" with scenarios {
   expect_refusal("--style american --min-length {length}", "--min-length {problem}")
 }
 
-test "--min-length is refused without a style" with scenarios {
+test "the other options are refused without a style" with scenarios {
   expect_refusal("--min-length 3", "--min-length needs --style")
+  expect_refusal("--round-up", "--round-up needs --style")
+}
+
+test "--round-up is refused with the american style" with scenarios {
+  expect_refusal(
+    each("--style american --round-up", "--round-up --style british --style american"),
+    "--round-up doesn't apply to --style american, which allows no unchecked letters",
+  )
 }
 
 test "--min-length can lower the shortest entry or raise it, and the last one counts"
@@ -371,5 +379,99 @@ test "a letter in no entry is still a fault in the british style" with scenarios
   with_grid("", () => {
     expect run_command("--style british -", input: "C A T|S\n")
       == CommandResult { exit_code: 1, stdout: expected }
+  })
+}
+
+test "the barred style forbids two unchecked in a row" with scenarios {
+  expected = """
+    +---+---+---+---+---+---+
+    |1   2           3   4  |
+    | B   A   S   K   E   T |
+    +   +   +---+---+   +   +
+    |5                      |
+    | O   R   A   N   G   E |
+    +   +   +---+---+   +   +
+    |6                      |
+    | B   E   A   C   O   N |
+    +---+---+---+---+---+---+
+
+    Across
+      1  BASKET (6)
+      5  ORANGE (6)
+      6  BEACON (6)
+
+    Down
+      1  BOB (3)
+      2  ARE (3)
+      3  EGO (3)
+      4  TEN (3)
+
+    Style barred: 7 entries, 0 black squares, 18 letters, 6 unchecked
+    Symmetry: ok
+    Connection: ok
+    Duplicate answers: ok
+    Unchecked squares: ok
+    Short entries: 4 faults
+      1 down BOB (row 1, column 1) has 3 letters, and needs 4
+      2 down ARE (row 1, column 2) has 3 letters, and needs 4
+      3 down EGO (row 1, column 5) has 3 letters, and needs 4
+      4 down TEN (row 1, column 6) has 3 letters, and needs 4
+    Checking: 3 faults
+      1 across BASKET (row 1, column 1) is unchecked at 3, 4: two in a row
+      5 across ORANGE (row 2, column 1) is unchecked at 3, 4: two in a row
+      6 across BEACON (row 3, column 1) is unchecked at 3, 4: two in a row
+
+    7 faults found.
+
+    """
+
+  with_grid("B A S_ K_ E T\nO R A_ N_ G E\nB E A  C  O N\n", () => {
+    expect run_command("--style barred grid.txt")
+      == CommandResult { exit_code: 1, stdout: expected }
+  })
+}
+
+test "--round-up lets an entry of five have three unchecked" with scenarios {
+  expected = """
+    +---+---+---+---+---+
+    |### 1   ### 2   ###|
+    |###  S  ###  T  ###|
+    +   +   +   +   +   +
+    |3                  |
+    | S   P   O   R   T |
+    +   +   +   +   +   +
+    |###     ###     ###|
+    |###  A  ###  A  ###|
+    +   +   +   +   +   +
+    |4                  |
+    | C   R   O   W   D |
+    +   +   +   +   +   +
+    |###     ###     ###|
+    |###  E  ###  L  ###|
+    +---+---+---+---+---+
+
+    Across
+      3  SPORT (5)
+      4  CROWD (5)
+
+    Down
+      1  SPARE (5)
+      2  TRAWL (5)
+
+    Style british: 4 entries, 9 black squares, 16 letters, 12 unchecked
+    Symmetry: ok
+    Connection: ok
+    Duplicate answers: ok
+    Unchecked squares: ok
+    Short entries: ok
+    Checking: ok
+
+    No faults found.
+
+    """
+
+  with_grid("", () => {
+    expect run_command("--style british --round-up -", input: "#S#T#\nSPORT\n#A#A#\nCROWD\n#E#L#\n")
+      == CommandResult { stdout: expected }
   })
 }

@@ -122,6 +122,7 @@ fn badly_checked_entry(found: Checking, rules: Rules) -> Text {
     :too_many => "too many ({rules.allowance(found.entry.answer.size)} allowed)"
     :three_in_a_row => "three in a row"
     :two_at_an_end => "two at an end"
+    :two_in_a_row => "two in a row"
   })
 
   "{entry_name(found.entry)} is unchecked at {positions.join(", ")}: {reasons.join("; ")}"

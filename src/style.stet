@@ -5,15 +5,16 @@ import ./numbering { Entry }
 pub table Style | shortest: MinLength | allows_unchecked: Bool {
   american      | 3                   | false
   british       | 3                   | true
+  barred        | 4                   | true
 }
 
 pub type MinLength = Int where 2 <= it <= 99
 
 // A style, and the changes that were asked of it.
-pub data Rules { style: Style, min_length: MinLength? = none }
+pub data Rules { style: Style, min_length: MinLength? = none, rounds_up: Bool = false }
 
 // The ways in which an entry can be badly checked, in the order that they're reported.
-pub type Reason = too_many | three_in_a_row | two_at_an_end
+pub type Reason = too_many | three_in_a_row | two_at_an_end | two_in_a_row
 
 pub fn Rules.shortest(self) -> MinLength { @min_length else @style.shortest }
 
@@ -21,7 +22,8 @@ pub fn Rules.shortest(self) -> MinLength { @min_length else @style.shortest }
 pub fn Rules.allowance(self, length: Size) -> Size {
   match @style {
     :american => 0
-    :british => length / 2
+    :british => if @rounds_up { length.ceil_div(2) } else { length / 2 }
+    :barred => if @rounds_up { length.ceil_div(3) } else { length / 3 }
   }
 }
 
@@ -35,6 +37,7 @@ pub fn reasons(unchecked: [Bool], rules: Rules) -> List<Reason> {
     :too_many => unchecked.count(it => it) > rules.allowance(unchecked.size)
     :three_in_a_row => rules.style is :british and has_run(unchecked, 3)
     :two_at_an_end => rules.style is :british and has_two_at_an_end(unchecked)
+    :two_in_a_row => rules.style is :barred and has_run(unchecked, 2)
   })
 }
 
