@@ -17,6 +17,9 @@ type Point = (Int, Int)
 
 data Word { direction: Text, letters: Text, points: List<Point> }
 
+// What the command line asks for. The style is its name.
+pub data House { style: Text, min_length: Int?, round_up: Bool }
+
 pub data Picture { height: Int, width: Int, marks: Map<Point, Char> }
 
 // Bars that wouldn't lie between two letters are left out, since the spec has no such bars.
@@ -186,11 +189,11 @@ fn duplicates(words: [Word]) -> List<Text> {
   faults
 }
 
-fn Picture.unchecked(self, words: [Word]) -> List<Text> {
+fn Picture.unchecked(self, words: [Word], words_needed: Int) -> List<Text> {
   var faults = List<Text>()
   for point in @squares().filter(square => @is_letter(square)) {
     crossing = words.filter(word => word.points.has(point))
-    if crossing.size == 2 { continue }
+    if crossing.size >= words_needed { continue }
     lacks = match crossing.first() {
       none => "across or down"
       some(word) => if word.direction == "across" { "down" } else { "across" }
@@ -202,16 +205,71 @@ fn Picture.unchecked(self, words: [Word]) -> List<Text> {
   faults
 }
 
-// Returns the whole report, for a grid with no more than 999 numbers.
-pub fn Picture.report(self) -> Text {
+fn heading(word: Word, words: [Word]) -> Text {
+  "{number(word, words)} {word.direction} {word.letters} ({location(word.points[0])})"
+}
+
+fn short_words(words: [Word], house: House) -> List<Text> {
+  needed = house.min_length else if house.style == "barred" { 4 } else { 3 }
+  words.filter(word => word.points.size < needed).map(word => {
+    "{heading(word, words)} has {word.points.size} letters, and needs {needed}"
+  })
+}
+
+fn is_checked(point: Point, words: [Word]) -> Bool {
+  words.count(word => word.points.has(point)) == 2
+}
+
+// Writes each word with a ? for each unchecked letter, and looks for what the style forbids.
+fn checking(words: [Word], house: House) -> List<Text> {
+  var faults = List<Text>()
+  for word in words {
+    marks = word.points.map(point => if is_checked(point, words) { "." } else { "?" }).join("")
+    share = F64(marks.size) / if house.style == "british" { 2.0 } else { 3.0 }
+    allowed = if house.round_up { share.ceil() } else { share.floor() }
+    var reasons = List<Text>()
+    if F64(marks.count("?")) > allowed { reasons.push("too many ({allowed} allowed)") }
+    if house.style == "british" {
+      if marks.contains("???") { reasons.push("three in a row") }
+      if marks.starts_with("??") or marks.ends_with("??") { reasons.push("two at an end") }
+    } else if marks.contains("??") {
+      reasons.push("two in a row")
+    }
+
+    if reasons.is_empty() { continue }
+    places = List.filled_by(marks.size, i => i + 1).filter(place => marks[place - 1] == '?')
+    at = places.map(place => "{place}").join(", ")
+    faults.push("{heading(word, words)} is unchecked at {at}: {reasons.join("; ")}")
+  }
+
+  faults
+}
+
+fn Picture.tally(self, words: [Word]) -> Text {
+  (letters, blacks) =
+    (@squares().filter(point => @is_letter(point)), @marks.values().count(mark => mark == '#'))
+  "{words.size.with_noun("entry", "entries")}, {blacks.with_noun("black square")}, "
+    + "{letters.size.with_noun("letter")}, "
+    + "{letters.count(point => not is_checked(point, words))} unchecked"
+}
+
+// Returns the whole report, for a grid with no more than 999 squares.
+pub fn Picture.report(self, house: House?) -> Text {
   words = @words()
   var text = "{@drawing(words)}\n{listing("Across", words)}\n{listing("Down", words)}\n", total = 0
-  checks = [
+  is_lenient = house is some(given) and given.style != "american"
+  var checks: List<(Text, List<Text>)> = [
     ("Symmetry", @asymmetries()),
     ("Connection", @cut_off(words)),
     ("Duplicate answers", duplicates(words)),
-    ("Unchecked squares", @unchecked(words)),
+    ("Unchecked squares", @unchecked(words, if is_lenient { 1 } else { 2 })),
   ]
+
+  if house is some(chosen) {
+    text.add("Style {chosen.style}: {@tally(words)}\n")
+    checks.push(("Short entries", short_words(words, chosen)))
+    if is_lenient { checks.push(("Checking", checking(words, chosen))) }
+  }
 
   for (title, faults) in checks {
     text.add("{title}: {if faults.is_empty() { "ok" } else { faults.size.with_noun("fault") }}\n")

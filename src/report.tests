@@ -1,12 +1,14 @@
 // These compare the report on a grid's text with the model's.
 import random
 import ./audit as auditor
-import ./model { Cell, Content }
+import ./model { Cell, Content, House }
 import ./reader { read_grid }
+import ./style { Style }
 
 type Side = Int where 1 <= it <= 7
 
-fn expect_agreement(rows: [List<Cell>]) {
+// Compares the reports without a style, and then with each of these rules.
+fn expect_agreement(rows: [List<Cell>], styles: [Rules]) {
   picture = model.picture_of(rows)
   if not picture.has_letters() {
     expect read_grid(picture.file()) fails :no_letters
@@ -14,16 +16,32 @@ fn expect_agreement(rows: [List<Cell>]) {
   }
 
   grid = read_grid(picture.file())
-  expect render(grid, auditor.audit(grid, none)) == picture.report()
+  expect render(grid, auditor.audit(grid, none)) == picture.report(none)
+  for rules in styles {
+    house = House {
+      style: rules.style.name,
+      min_length: rules.min_length,
+      round_up: rules.rounds_up,
+    }
+
+    expect render(grid, auditor.audit(grid, rules)) == picture.report(house)
+  }
 }
 
-test "matches the model on any grid" (height: Side, width: Side, cells: [Cell; 49]) {
-  expect_agreement(List.filled_by(height, row => copy cells[row * width..(row + 1) * width]))
+test "matches the model on any grid" (height: Side, width: Side, cells: [Cell; 49], rules: Rules) {
+  expect_agreement(List.filled_by(height, row => copy cells[row * width..(row + 1) * width]), [
+    rules,
+  ])
 }
 
 // The grids above are mostly walls. These have long words and numbers of three digits, and are
 // symmetric but for the one square that's changed.
-test "matches the model on a full-size grid" (seed: u64, changed: u16, replacement: Cell) {
+test "matches the model on a full-size grid" (
+  seed: u64,
+  changed: u16,
+  replacement: Cell,
+  rules: Rules,
+) {
   side = 21
   var rng = random.new(seed)
   var cells = List.filled_by(side * side, _ => Cell {
@@ -43,7 +61,7 @@ test "matches the model on a full-size grid" (seed: u64, changed: u16, replaceme
   }
 
   cells[Int(changed) % cells.size] = replacement
-  expect_agreement(List.filled_by(side, row => copy cells[row * side..(row + 1) * side]))
+  expect_agreement(List.filled_by(side, row => copy cells[row * side..(row + 1) * side]), [rules])
 }
 
 test "matches the model on every pattern of six squares" {
@@ -58,6 +76,21 @@ test "matches the model on every pattern of six squares" {
 
   for pattern in 0..kinds.size.pow(6) {
     cells = List.filled_by(6, index => kinds[pattern / kinds.size.pow(index) % kinds.size])
-    expect_agreement(List.filled_by(height, row => copy cells[row * width..(row + 1) * width]))
+    expect_agreement(List.filled_by(height, row => copy cells[row * width..(row + 1) * width]), [])
+  }
+}
+
+// The entry is the first line of the grid. A black square beside a letter leaves it unchecked.
+test "matches the model on every way to check an entry of up to nine letters" {
+  length = each(2..=9)
+  styles = Style.all.flat_map(style => [Rules { style }, Rules { style, rounds_up: true }])
+  letter = Cell { content: :a, bar_right: false, bar_below: false }
+  for pattern in 0..1 << length {
+    beside = List.filled_by(length, index => {
+      Cell { ..letter, content: if (pattern >> index) % 2 == 0 { :b } else { :black } }
+    })
+
+    expect_agreement([List.filled(length, letter), beside], styles)
+    expect_agreement(beside.map(cell => [letter, cell]), styles)
   }
 }

@@ -2,15 +2,20 @@
 # Runs grids far larger than any real one through the built program, $PROGRAM.
 set -eu
 
+# Any arguments after the verdict are options.
 expect_verdict() {
+  expected=$1
+  shift
   code=0
-  "$PROGRAM" grid > out || code=$?
+  "$PROGRAM" "$@" grid > out || code=$?
   verdict=$(tail -n 1 out)
-  if [ "$code" != 1 ] || [ "$verdict" != "$1" ]; then
-    echo "expected exit code 1 and '$1', but got $code and '$verdict'"
+  if [ "$code" != 1 ] || [ "$verdict" != "$expected" ]; then
+    echo "expected exit code 1 and '$expected', but got $code and '$verdict'"
     exit 1
   fi
 }
+
+expect_line() { grep -qF -- "$1" out || { echo "expected '$1' in the report"; exit 1; }; }
 
 # Prints the first argument as many times as the second says, on one line.
 repeat() { yes "$1" | head -n "$2" | tr -d '\n'; }
@@ -27,3 +32,16 @@ expect_verdict '249,999 faults found.'
 { repeat 'AB#' 20000; repeat C 100000; repeat '#AB' 20000; } > grid
 expect_verdict '220,001 faults found.'
 [ "$(wc -c < out)" -lt 30000000 ]
+
+# With a style, only the counts have commas. In this lattice each direction repeats one answer, and
+# all 1,001 entries have every other letter unchecked.
+yes "$(repeat A 1001; echo; repeat 'A#' 500; echo A)" | head -n 999 > grid
+expect_verdict '2 faults found.' --style british
+expect_line 'Style british: 1,001 entries, 249,500 black squares, 750,499 letters, 499,999 unchecked'
+expect_verdict '1,003 faults found.' --style barred
+expect_verdict '500,001 faults found.' --style american
+
+# One entry of a million letters, all unchecked.
+repeat A 1000000 > grid
+expect_verdict '1 fault found.' --style british
+expect_line ' 999999, 1000000: too many (500000 allowed); three in a row; two at an end'
