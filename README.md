@@ -2,7 +2,8 @@
 
 `crossword-audit FILE` numbers a filled crossword grid, blocked or barred, and lists its entries. It
 reports broken half-turn symmetry, cut-off areas, duplicate answers and unchecked squares, each with
-its row and column, counted from 1 at the top left.
+its row and column, counted from 1 at the top left. With a [house style](#house-styles), it also
+reports entries that are too short or badly checked.
 
     stet build -o tmp/crossword-audit
     tmp/crossword-audit examples/blocked.txt    # or - to read standard input
@@ -62,6 +63,41 @@ wrong length, is refused with its line in the file. This is examples/barred.txt:
       H at row 1, column 4 has no across word
 
     2 faults found.
+
+## House styles
+A letter is checked when it's in both an across and a down entry, even one that's too short. Without a
+style, every unchecked letter is a fault. `--style NAME` audits any grid by one of these instead:
+
+| Style | Shortest entry | Unchecked letters allowed in an entry | Also forbidden |
+|-|-|-|-|
+| `american` | 3 | none | |
+| `british` | 3 | half its length, rounded down | three unchecked in a row; the first two or the last two both unchecked |
+| `barred` | 4 | a third of its length, rounded down | two unchecked in a row |
+
+`--min-length N`, from 2 to 99, replaces the style's shortest entry, and `--round-up` rounds the
+allowance up instead. Both need `--style`, and `--round-up` is refused with `american`. Options may
+come before or after FILE, and if one is repeated, the last counts.
+
+`tmp/crossword-audit --style british examples/british.txt` ends its report with:
+
+    Style british: 4 entries, 6 black squares, 14 letters, 10 unchecked
+    Symmetry: ok
+    Connection: ok
+    Duplicate answers: ok
+    Unchecked squares: ok
+    Short entries: ok
+    Checking: 2 faults
+      1 down STAMP (row 1, column 1) is unchecked at 2, 3, 4: too many (2 allowed); three in a row
+      2 down ROBIN (row 1, column 4) is unchecked at 2, 3, 4: too many (2 allowed); three in a row
+
+    2 faults found.
+
+- The **Style** line counts every unchecked square, allowed or not.
+- **Unchecked squares** lists them all for `american`, and for the others just the letters that are
+  in no entry.
+- **Short entries** are still numbered, listed and compared for duplicates.
+- **Checking** is left out for `american`. It has one fault for each entry that breaks a rule, with
+  the place of each unchecked letter in the entry, counted from 1, and every reason that applies.
 
 ## What's proved and what's tested
 The proofs are about runs that finish. src/notation.stet says what a file means, and src/terms.stet

@@ -17,6 +17,12 @@ const exit_output_lost: u8 = 3
 // Numbers a filled crossword grid, and audits it.
 // Write a row on each line, with a letter for each white square and # for each black one.
 // After a letter, | is a bar on its right, and _ is a bar below it.
+// A letter is unchecked unless it's in both an across and a down entry. Without a style, each
+// unchecked letter is a fault. A style sets what an entry needs:
+// american: 3 letters or more, and none unchecked.
+// british: 3 letters or more, and up to half unchecked, but not three in a row or two at an end.
+// barred: 4 letters or more, and up to a third unchecked, but not two in a row.
+// If an option is repeated, the last one counts.
 data Options {
   file: cli.FileOrDash,          // the grid, or - for standard input
   styles: List<Style>,           // the house style to audit by
