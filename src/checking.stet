@@ -3,7 +3,12 @@
 import ./grid { Direction, Grid, Place }
 import ./numbering { Entry }
 import ./style { Reason, Rules }
-import ./terms { is_fully_checked, is_in_reading_order, is_unchecked, lies_in_word }
+import ./style_terms {
+  breaks, is_badly_checked, is_british_or_barred, is_crossed, is_unchecked_fault, unchecked_letters,
+}
+import ./terms {
+  is_fully_checked, is_in_no_entry, is_in_reading_order, is_unchecked, lies_in_word, spells,
+}
 
 // `unchecked` says of each of the entry's letters whether it's unchecked.
 pub data Checking { entry: Entry, unchecked: List<Bool>, reasons: List<Reason> }
@@ -18,6 +23,10 @@ pub fn unchecked_squares(grid: Grid) -> List<Place> {
 }
 
 pub fn letters_in_no_entry(grid: Grid) -> List<Place> {
+  claim every place: Place { result.has(place) == is_in_no_entry(grid, place) }
+  claim is_in_reading_order(result)
+  claim result.size == grid.places().count(place => is_in_no_entry(grid, place))
+
   grid.places().filter(place => {
     grid.has_letter(place)
       and not has_word(grid, place, :across)
@@ -26,12 +35,32 @@ pub fn letters_in_no_entry(grid: Grid) -> List<Place> {
 }
 
 pub fn badly_checked_entries(grid: Grid, entries: [Entry], rules: Rules) -> List<Checking> {
+  proved require is_british_or_barred(rules)
+  proved require every entry in entries { is_entry_of(grid, entry) }
+  claim result.map(found => found.entry)
+    == entries.filter(entry => is_badly_checked(grid, entry, rules))
+  claim every found in result { is_accurate(grid, found, rules) }
+
   entries
     .map(entry => checking_of(grid, entry, rules))
     .filter(found => not found.reasons.is_empty())
 }
 
+// Whether these are just the entry's unchecked letters, and just the rules that it breaks, in
+// order.
+pub spec fn is_accurate(grid: Grid, found: Checking, rules: Rules) -> Bool {
+  found.unchecked == unchecked_letters(grid, found.entry)
+    and found.reasons == Reason.all.filter(reason => breaks(found.unchecked, rules, reason))
+}
+
+spec fn is_entry_of(grid: Grid, entry: Entry) -> Bool {
+  entry.answer.size >= 2 and spells(grid, entry.start, entry.direction, entry.answer)
+}
+
 fn checking_of(grid: Grid, entry: Entry, rules: Rules) -> Checking {
+  proved require is_entry_of(grid, entry)
+  claim result.entry == entry and is_accurate(grid, result, rules)
+
   unchecked = List.filled_by(entry.answer.size, index => {
     lacks_a_word(grid, entry.start.ahead(entry.direction, index))
   })
@@ -48,4 +77,18 @@ pub fn has_word(grid: Grid, place: Place, direction: Direction) -> Bool {
   claim result == lies_in_word(grid, place, direction)
 
   grid.joins_next(place, direction) or grid.joins_previous(place, direction)
+}
+
+// No rules let an entry pass with all of its letters unchecked.
+pub proof fn is_crossed_somewhere(grid: Grid, entry: Entry, rules: Rules?) {
+  require is_entry_of(grid, entry), not is_badly_checked(grid, entry, rules)
+  require not is_unchecked_fault(grid, entry.start, rules)
+  claim any index in 0..entry.answer.size { is_crossed(grid, entry, index) }
+
+  if is_british_or_barred(rules) {
+    prove not unchecked_letters(grid, entry)[0] or not unchecked_letters(grid, entry)[1]
+    prove is_crossed(grid, entry, 0) or is_crossed(grid, entry, 1)
+  } else {
+    prove is_crossed(grid, entry, 0)
+  }
 }

@@ -41,6 +41,13 @@ Options is cli.Cli {
 // Of an option that's given twice, the last counts. They're kept in lists so that a bad value is
 // refused wherever it comes.
 fn Options.rules(self) -> Rules? {
+  claim (result is none) == @styles.is_empty()
+  claim if result is some(rules) {
+    rules.style == @styles.last()
+      and rules.min_length == @min_lengths.last()
+      and rules.rounds_up == @round_up
+  }
+
   Rules { style: try @styles.last(), min_length: @min_lengths.last(), rounds_up: @round_up }
 }
 
@@ -52,6 +59,11 @@ fn main() -> u8 {
   // Whatever is read is audited, and gives the exit code. Input that can't be read gives 2.
   claim before print_audit(audited, _) {
     last io.Reader.read_all returned input and audited == input
+  }
+
+  // It's audited by the rules that the options give.
+  claim before print_audit(_, rules) {
+    last cli.read<Options> returned options and rules == options.rules()
   }
 
   claim every print_audit(_, _) returned code { result == code }

@@ -141,6 +141,12 @@ pub spec fn is_unchecked(grid: Grid, place: Place) -> Bool {
     and (not lies_in_word(grid, place, :across) or not lies_in_word(grid, place, :down))
 }
 
+pub spec fn is_in_no_entry(grid: Grid, place: Place) -> Bool {
+  is_white(grid, place.row, place.column)
+    and not lies_in_word(grid, place, :across)
+    and not lies_in_word(grid, place, :down)
+}
+
 pub spec fn is_fully_checked(grid: Grid) -> Bool {
   every place: Place { not is_unchecked(grid, place) }
 }
