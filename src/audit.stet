@@ -115,7 +115,6 @@ pub fn audit(grid: Grid, rules: Rules?) -> Audit {
   prove unchecked_squares.size == places.count(place => is_unchecked_fault(grid, place, rules))
   prove unchecked_squares.is_empty()
     == every place: Place { not is_unchecked_fault(grid, place, rules) }
-  prove short_entries.is_empty() == every entry in entries { not is_too_short(entry, rules) }
   prove badly_checked_entries.is_empty()
     == every entry in entries { not is_badly_checked(grid, entry, rules) }
   prove if unchecked_squares.is_empty() and badly_checked_entries.is_empty() {

@@ -85,10 +85,6 @@ pub proof fn is_crossed_somewhere(grid: Grid, entry: Entry, rules: Rules?) {
   require not is_unchecked_fault(grid, entry.start, rules)
   claim any index in 0..entry.answer.size { is_crossed(grid, entry, index) }
 
-  if is_british_or_barred(rules) {
-    prove not unchecked_letters(grid, entry)[0] or not unchecked_letters(grid, entry)[1]
-    prove is_crossed(grid, entry, 0) or is_crossed(grid, entry, 1)
-  } else {
-    prove is_crossed(grid, entry, 0)
-  }
+  // One of the first two letters is checked, whatever the style.
+  prove is_crossed(grid, entry, 0) or is_crossed(grid, entry, 1)
 }

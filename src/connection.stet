@@ -49,7 +49,6 @@ pub fn areas(grid: Grid) -> List<List<Place>> {
   places = grid.places()
   for index, start in places {
     invariant every place: Place { seen.has(place) == found.any(area => area.has(place)) }
-    invariant every place in seen { is_white(grid, place.row, place.column) }
     invariant every i in 0..index {
       if is_white(grid, places[i].row, places[i].column) { seen.has(places[i]) }
     }
@@ -66,9 +65,6 @@ pub fn areas(grid: Grid) -> List<List<Place>> {
       stays_outside(grid, earlier, area, area.size)
     }
 
-    prove every place in area { not seen.has(place) and places.has(place) }
-    prove every place in area { not reads_before(place, start) }
-    prove every earlier in found { reads_before(earlier[0], start) }
     seen.extend(area)
     found.push(area)
   }

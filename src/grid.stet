@@ -78,6 +78,7 @@ pub fn Grid.places(self) -> List<Place> {
   var places = List<Place>()
   for row in 0..@height() {
     for column in 0..@width {
+      // The places so far are those before this one in reading order.
       invariant every place: Place {
         places.has(place)
           == (@contains(place)

@@ -86,8 +86,10 @@ fn read_squares(lines: [List<Char>], edit bars: List<BarMark>) -> Grid {
 
   var rows = List<List<Square>>()
   for index, text in lines {
-    // The rows and the bars so far are those of the lines so far.
+    // The rows so far are those of the lines so far.
     invariant letters_of(rows) == rows_in(lines[..index])
+
+    // So are the bars.
     invariant as_written(bars) == as_written(old bars) + bars_in(lines[..index])
     invariant every squares in rows { squares.size == rows[0].size and has_no_bars(squares) }
     invariant every i in 0..index {
@@ -180,7 +182,10 @@ fn read_row(text: [Char], line: Int, row: Int, edit bars: List<BarMark>) -> List
 
   var squares = List<Square>()
   for index, character in text {
+    // The squares so far are those of the characters so far.
     invariant squares.map(square => square.letter) == squares_in(text[..index])
+
+    // So are the bars.
     invariant as_written(bars) == as_written(old bars) + bars_in_line(text[..index], line, row)
 
     position = Position { line, character: index + 1 }
