@@ -41,3 +41,5 @@ None.
   Cyrillic А, are different.
 - A repeated answer is one fault however often it's used, and a cut-off area is one fault however
   large it is.
+- A style's name is in lower case, and N may have a plus sign or leading zeros. An unknown style or a
+  bad N is refused even if a later use of the same option would replace it.

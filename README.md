@@ -100,8 +100,8 @@ come before or after FILE, and if one is repeated, the last counts.
   the place of each unchecked letter in the entry, counted from 1, and every reason that applies.
 
 ## What's proved and what's tested
-The proofs are about runs that finish. src/notation.stet says what a file means, and src/terms.stet
-defines the spec's terms.
+The proofs are about runs that finish. src/notation.stet says what a file means, src/terms.stet
+defines the spec's terms, and src/style_terms.stet gives the styles' rules.
 
 **Proved of reading a file**
 - A file is read exactly when it's UTF-8, has no stray character, makes a rectangle with at least one
@@ -126,9 +126,16 @@ whether it's typed whole or in parts, and that each but İ reads the same in eit
   first in reading order.
 - Each answer that's used more than once is listed once, with all its uses, and no other answer is.
 - The unchecked squares are exactly the letters that lack an across word or a down word, each listed
-  once, in reading order.
+  once, in reading order. For `british` and `barred`, they're exactly the letters that lack both.
+- An entry is listed as short, or for its checking, exactly when it breaks the chosen rules. It's in
+  each list once at most, across before down and by number. A checking fault has just the entry's
+  unchecked letters, and just the reasons that apply, in order.
+- No style changes the entries or their numbers, or hides broken symmetry, a cut-off area, a repeated
+  answer or a letter that's in no entry.
 - The count of faults has one for each of those, and is zero exactly when the grid is symmetric, is
-  in one piece, repeats no answer and has no unchecked square.
+  in one piece, repeats no answer, and has no unchecked square or entry that the chosen rules forbid.
+- In a grid that passes, under any rules, every letter is in an entry, and every entry is crossed by
+  another.
 - The audit never panics, though it could run out of memory. That it ends is only tested.
 
 **Proved of the command**
@@ -136,14 +143,18 @@ whether it's typed whole or in parts, and that each but İ reads the same in eit
 - For any other file, the report on its own audit is printed whole, and the exit code is 0 if it has
   no faults and 1 if it has some. If writing the report fails, the code is 3, except that a
   closed pipe ends the run first.
+- The audit goes by the style, the shortest entry and the rounding that were read from the options.
+  Reading and refusing the options is only tested.
 
 **Only tested**
 - The text of the report and of the drawing, including how rows, columns and numbers are written
-  there, the partner that's named for a square or a bar, and that writing them never panics. The
-  whole report, drawing included, is compared with an independent model's on generated grids of up
-  to 7 by 7 and of 21 by 21, and on every pattern of six squares.
+  there, the partner that's named for a square or a bar, the counts in the Style line, which
+  sections are printed, and that writing them never panics. The whole report, drawing included, is
+  compared with an independent model's. That's done with and without a style on generated grids of up
+  to 7 by 7 and of 21 by 21, with each style on every way to check an entry of up to nine letters, and
+  without a style on every pattern of six squares.
 - The wording of refusals, the command line, and opening the file that it names.
-- Very large grids. A script runs one of a million squares.
+- Very large grids. A script runs some of a million squares, with and without a style.
 
 No rule rests on a check at run time. The few such checks that remain are for bugs, as in writing out
 a repeated answer that has no entries.
