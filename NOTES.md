@@ -29,8 +29,8 @@ None.
 - The largest area counts as the grid, and each of the others is reported as cut off. Of two that
   tie, the one that begins first in reading order is the grid.
 - A square holds one Unicode letter, which may be typed whole or as a letter and its marks. Digits,
-  and several letters in one square, aren't supported, and nor is a letter with a mark if Unicode has
-  no one character for the two. An invisible filler, such as U+3164, is refused as an unfilled
+  and several letters in one square, aren't supported, and nor is a letter with a mark if Unicode
+  has no one character for the two. An invisible filler, such as U+3164, is refused as an unfilled
   square is.
 - `.` is refused, since some formats use it for a black square and others for an unfilled one.
 - Only the first mistake that's found in a file is reported, and no audit is printed with it. In its
@@ -41,5 +41,5 @@ None.
   Cyrillic А, are different.
 - A repeated answer is one fault however often it's used, and a cut-off area is one fault however
   large it is.
-- A style's name is in lower case, and N may have a plus sign or leading zeros. An unknown style or a
-  bad N is refused even if a later use of the same option would replace it.
+- A style's name is in lower case, and N may have a plus sign or leading zeros. An unknown style or
+  a bad N is refused even if a later use of the same option would replace it.

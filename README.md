@@ -8,8 +8,8 @@ reports entries that are too short or badly checked.
     stet build -o tmp/crossword-audit
     tmp/crossword-audit examples/blocked.txt    # or - to read standard input
 
-It exits with 0 if the grid has no faults, 1 if it has some, 2 if the file can't be read as a grid or
-the command line is wrong, and 3 if the report couldn't be written. If its output pipe is closed
+It exits with 0 if the grid has no faults, 1 if it has some, 2 if the file can't be read as a grid
+or the command line is wrong, and 3 if the report couldn't be written. If its output pipe is closed
 early, as by `| head`, it ends quietly with 141.
 
 ## Writing a grid
@@ -65,8 +65,8 @@ wrong length, is refused with its line in the file. This is examples/barred.txt:
     2 faults found.
 
 ## House styles
-A letter is checked when it's in both an across and a down entry, even one that's too short. Without a
-style, every unchecked letter is a fault. `--style NAME` audits any grid by one of these instead:
+A letter is checked when it's in both an across and a down entry, even one that's too short. Without
+a style, every unchecked letter is a fault. `--style NAME` audits any grid by one of these instead:
 
 | Style | Shortest entry | Unchecked letters allowed in an entry | Also forbidden |
 |-|-|-|-|
@@ -104,15 +104,15 @@ The proofs are about runs that finish. src/notation.stet says what a file means,
 defines the spec's terms, and src/style_terms.stet gives the styles' rules.
 
 **Proved of reading a file**
-- A file is read exactly when it's UTF-8, has no stray character, makes a rectangle with at least one
-  letter, and has each bar once and between two letters.
+- A file is read exactly when it's UTF-8, has no stray character, makes a rectangle with at least
+  one letter, and has each bar once and between two letters.
 - The grid has just the letters, black squares and bars that were written, where they were written.
 - A refusal is for a mistake that the file has, at the line and character that it gives.
 - Reading always ends, and never panics.
 
-These take Stet's libraries as given for splitting lines, composing accents, and what Unicode calls a
-letter or its capital. It's only tested, on all of Unicode, that each visible letter fills one square
-whether it's typed whole or in parts, and that each but İ reads the same in either case.
+These take Stet's libraries as given for splitting lines, composing accents, and what Unicode calls
+a letter or its capital. It's only tested, on all of Unicode, that each visible letter fills one
+square whether it's typed whole or in parts, and that each but İ reads the same in either case.
 
 **Proved of what the audit finds**
 - Every word of two or more letters is listed once, and runs exactly from one edge, black square or
@@ -121,8 +121,8 @@ whether it's typed whole or in parts, and that each but İ reads the same in eit
   entry has the number of its first square. The numbers worked out for the drawing are the same.
 - The black squares, the bars on the right and the bars below that are found are exactly those with
   no partner after a half turn. Each is listed once, with its own kind, in reading order.
-- The letters are divided into areas that are each connected and have no way out, with each letter in
-  one area, once. All count as cut off but the largest, or of those that tie, the one that begins
+- The letters are divided into areas that are each connected and have no way out, with each letter
+  in one area, once. All count as cut off but the largest, or of those that tie, the one that begins
   first in reading order.
 - Each answer that's used more than once is listed once, with all its uses, and no other answer is.
 - The unchecked squares are exactly the letters that lack an across word or a down word, each listed
@@ -130,10 +130,11 @@ whether it's typed whole or in parts, and that each but İ reads the same in eit
 - An entry is listed as short, or for its checking, exactly when it breaks the chosen rules. It's in
   each list once at most, across before down and by number. A checking fault has just the entry's
   unchecked letters, and just the reasons that apply, in order.
-- No style changes the entries or their numbers, or hides broken symmetry, a cut-off area, a repeated
-  answer or a letter that's in no entry.
+- No style changes the entries or their numbers, or hides broken symmetry, a cut-off area, a
+  repeated answer or a letter that's in no entry.
 - The count of faults has one for each of those, and is zero exactly when the grid is symmetric, is
-  in one piece, repeats no answer, and has no unchecked square or entry that the chosen rules forbid.
+  in one piece, repeats no answer, and has no unchecked square or entry that the chosen rules
+  forbid.
 - In a grid that passes, under any rules, every letter is in an entry, and every entry is crossed by
   another.
 - The audit never panics, though it could run out of memory. That it ends is only tested.
@@ -150,11 +151,11 @@ whether it's typed whole or in parts, and that each but İ reads the same in eit
 - The text of the report and of the drawing, including how rows, columns and numbers are written
   there, the partner that's named for a square or a bar, the counts in the Style line, which
   sections are printed, and that writing them never panics. The whole report, drawing included, is
-  compared with an independent model's. That's done with and without a style on generated grids of up
-  to 7 by 7 and of 21 by 21, with each style on every way to check an entry of up to nine letters, and
-  without a style on every pattern of six squares.
+  compared with an independent model's. That's done with and without a style on generated grids of
+  up to 7 by 7 and of 21 by 21, with each style on every way to check an entry of up to nine
+  letters, and without a style on every pattern of six squares.
 - The wording of refusals, the command line, and opening the file that it names.
 - Very large grids. A script runs some of a million squares, with and without a style.
 
-No rule rests on a check at run time. The few such checks that remain are for bugs, as in writing out
-a repeated answer that has no entries.
+No rule rests on a check at run time. The few such checks that remain are for bugs, as in writing
+out a repeated answer that has no entries.
