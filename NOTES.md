@@ -1,7 +1,12 @@
 # Notes
 
 ## Open questions about the spec
-None.
+- **Should a draft be let off a repeated answer that's already filled in?** The ticket for `--draft`
+  says that what's written in a draft's white squares makes no difference to its faults or its exit
+  code. Rule 5 says that every repeated answer is reported, and the ticket doesn't name that rule.
+  They clash only when two entries of a draft are completely filled and the same, as in `CAT#CAT`.
+  There rule 5 is kept: the repeat is a fault, and the exit code is 1. To let it pass, rule 5 needs
+  an exception for drafts.
 
 ## Rules that must always hold
 1. Every word of two or more letters is listed once, whole, and never runs through a black square or
@@ -11,7 +16,8 @@ None.
 3. A black square or a bar is reported exactly when it has no partner after a half turn.
 4. A letter that can't be reached from the rest, without crossing a black square or a bar, is always
    reported, and a connected grid never is.
-5. Every answer that's used more than once is reported with all its uses, across or down.
+5. Every answer that's used more than once is reported with all its uses, across or down, in a
+   draft too. An entry with an unfilled square has no answer yet, so it repeats nothing.
 6. A letter is unchecked exactly when it lacks an across word or a down word, and a word that's too
    short still counts. Each one is reported, except that the british and barred styles report just
    those that lack both.
@@ -23,15 +29,19 @@ None.
     once in each section.
 11. No style changes the numbering, or hides broken symmetry, a cut-off area, a repeated answer or a
     letter that's in no entry.
+12. A draft has the same numbers, and the same faults of pattern, as any grid that's filled in from
+    it. Those are all the faults but repeated answers.
+13. Without `--draft`, a grid with an unfilled square never passes.
 
 ## Other rules
-- A grid may be any rectangle, but needs at least one letter.
+- A grid may be any rectangle, but needs at least one letter. In a draft, `?` counts as a letter,
+  so only one with no white square is refused.
 - The largest area counts as the grid, and each of the others is reported as cut off. Of two that
   tie, the one that begins first in reading order is the grid.
 - A square holds one Unicode letter, which may be typed whole or as a letter and its marks. Digits,
   and several letters in one square, aren't supported, and nor is a letter with a mark if Unicode
-  has no one character for the two. An invisible filler, such as U+3164, is refused as an unfilled
-  square is.
+  has no one character for the two. An invisible filler, such as U+3164, is refused, even in a
+  draft, where only `?` is an unfilled square.
 - `.` is refused, since some formats use it for a black square and others for an unfilled one.
 - Only the first mistake that's found in a file is reported, and no audit is printed with it. In its
   position, a letter and an accent that was typed after it count as one character. A stray character
