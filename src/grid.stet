@@ -1,4 +1,4 @@
-// A filled crossword grid, and the ways to move around in it.
+// A crossword grid, and the ways to move around in it.
 import ./terms { is_in_reading_order }
 
 pub type Direction = across | down
@@ -30,6 +30,9 @@ pub fn Place.ahead(self, direction: Direction, steps: Int) -> Place {
     :down => Place { row: @row + steps, column: @column }
   }
 }
+
+// What a draft's white square holds until it's filled. It counts as a letter, and is shown as one.
+pub const unfilled: Char = '?'
 
 // A square with no letter is black.
 pub data Square { letter: Char?, has_bar_right: Bool = false, has_bar_below: Bool = false }

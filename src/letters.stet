@@ -21,7 +21,7 @@ fn find_split_letters() -> Map<Text, Char> {
 // Returns the characters of a line that's in NFC, with each such letter as one.
 pub fn rejoin(line: [Char]) -> List<Char> {
   // A line that could be read as it stands is left alone, so it loses no square or bar.
-  claim if line.all(character => is_allowed(character)) { result == line }
+  claim if line.all(character => is_allowed(character, is_draft: true)) { result == line }
 
   var joined = List<Char>()
   for character in line {

@@ -18,19 +18,23 @@ spec fn is_invisible(character: Char) -> Bool {
   unicode.is_default_ignorable(character) or character is '\u{13441}' | '\u{13442}'
 }
 
-pub spec fn is_allowed(character: Char) -> Bool {
-  is_letter(character) or character is '#' | '|' | '_' | ' ' | '\t'
+pub spec fn is_allowed(character: Char, is_draft: Bool) -> Bool {
+  is_letter(character)
+    or character is '#' | '|' | '_' | ' ' | '\t'
+    or (is_draft and character == '?')
 }
 
-// Returns a capital for each letter on a line, and none for each black square.
+// Returns a capital for each letter on a line, ? for each unfilled square, and none for each black
+// square.
 pub spec fn squares_in(line: [Char]) -> [Char?] {
   line
-    .filter(character => character == '#' or is_letter(character))
+    .filter(character => character is '#' | '?' or is_letter(character))
     .map(character => content_of(character))
 }
 
 spec fn content_of(character: Char) -> Char? {
   if character == '#' { return none }
+  if character == '?' { return '?' }
   folded = unicode.fold_char(character)
   if folded == 'ß' { 'ẞ' } else { unicode.upper_char(folded) }
 }
@@ -56,11 +60,11 @@ pub spec fn bars_in_line(text: [Char], line: Int, row: Int) -> [Bar] {
     + [Bar { line, character: text.size, row, column: squares_in(before).size - 1, direction }]
 }
 
-// Whether the lines have no stray character, and make a rectangle with at least one letter.
-pub spec fn is_filled_rectangle(lines: [List<Char>]) -> Bool {
+// Whether the lines have no stray character, and make a rectangle with at least one white square.
+pub spec fn is_rectangle(lines: [List<Char>], is_draft: Bool) -> Bool {
   rows = rows_in(lines)
   (every line in lines {
-    every character in line { is_allowed(character) }
+    every character in line { is_allowed(character, is_draft) }
   })
     and (every row in rows { row.size == rows[0].size })
     and any row in rows {
@@ -102,8 +106,8 @@ pub spec fn are_well_placed(bars: [Bar], rows: [List<Char?>]) -> Bool {
   }
 }
 
-pub spec fn is_valid(lines: [List<Char>]) -> Bool {
-  is_filled_rectangle(lines) and are_well_placed(bars_in(lines), rows_in(lines))
+pub spec fn is_valid(lines: [List<Char>], is_draft: Bool) -> Bool {
+  is_rectangle(lines, is_draft) and are_well_placed(bars_in(lines), rows_in(lines))
 }
 
 // Whether a grid has these bars and no others.
@@ -124,7 +128,7 @@ pub spec fn has_bad_encoding(input: [u8], problem: Problem) -> Bool {
 }
 
 // Whether a file has this mistake, at the line and the character that it gives.
-pub spec fn has_mistake(lines: [List<Char>], problem: Problem) -> Bool {
+pub spec fn has_mistake(lines: [List<Char>], is_draft: Bool, problem: Problem) -> Bool {
   rows = rows_in(lines)
   bars = bars_in(lines)
   match problem {
@@ -134,7 +138,7 @@ pub spec fn has_mistake(lines: [List<Char>], problem: Problem) -> Bool {
     }
     :unknown_character(position, found) => 1 <= position.line <= lines.size
       and lines[position.line - 1].get(position.character - 1) == found
-      and not is_allowed(found)
+      and not is_allowed(found, is_draft)
     :uneven_row(line, squares, expected) => 1 <= line <= lines.size
       and squares == squares_in(lines[line - 1]).size
       and squares > 0

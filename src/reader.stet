@@ -1,11 +1,11 @@
 // Reads a grid from its text. README.md describes the format.
 import unicode
-import ./grid { Direction, Grid, Place, Square }
+import ./grid { Direction, Grid, Place, Square, unfilled }
 import ./letters { rejoin }
 import ./notation {
   Bar, are_well_placed, bars_in, bars_in_line, has_bad_encoding, has_bar_mistake, has_just,
-  has_mistake, is_allowed, is_filled_rectangle, is_repeat, is_valid, letters_of,
-  lies_between_letters, rows_in, squares_in,
+  has_mistake, is_allowed, is_rectangle, is_repeat, is_valid, letters_of, lies_between_letters,
+  rows_in, squares_in,
 }
 import ./terms { has_bars_only_between_letters }
 
@@ -44,12 +44,13 @@ fn describe(character: Char) -> Text {
   if character is '!'..='~' { "'{character}'" } else { "U+{Int(character).hex(4).upper_ascii()}" }
 }
 
-pub fn read_grid(input: [u8]) -> Grid {
+// Only a draft may have unfilled squares.
+pub fn read_grid(input: [u8], is_draft: Bool = false) -> Grid {
   claim terminates
   claim never panics
 
   // Just the valid files are read, and the grid has the squares and the bars that were written.
-  claim succeeds == (decode(input) returns lines and is_valid(lines))
+  claim succeeds == (decode(input) returns lines and is_valid(lines, is_draft))
   claim if succeeds {
     decode(input) returns lines
       and letters_of(result.rows) == rows_in(lines)
@@ -61,28 +62,28 @@ pub fn read_grid(input: [u8]) -> Grid {
   // A refusal never sends the constructor to the wrong place.
   claim if fails problem {
     if decode(input) returns lines {
-      has_mistake(lines, problem)
+      has_mistake(lines, is_draft, problem)
     } else {
       has_bad_encoding(input, problem)
     }
   }
 
   var bars = List<BarMark>()
-  var grid = read_squares(decode(input), edit bars)
+  var grid = read_squares(decode(input), is_draft, edit bars)
   add_bars(edit grid, bars)
   grid
 }
 
 // Returns the grid without its bars, and adds those to `bars`.
-fn read_squares(lines: [List<Char>], edit bars: List<BarMark>) -> Grid {
-  claim succeeds == is_filled_rectangle(lines)
+fn read_squares(lines: [List<Char>], is_draft: Bool, edit bars: List<BarMark>) -> Grid {
+  claim succeeds == is_rectangle(lines, is_draft)
   claim if succeeds { letters_of(result.rows) == rows_in(lines) }
   claim if succeeds {
     every squares in result.rows { has_no_bars(squares) }
   }
 
   claim if succeeds { as_written(bars) == as_written(old bars) + bars_in(lines) }
-  claim if fails problem { has_mistake(lines, problem) }
+  claim if fails problem { has_mistake(lines, is_draft, problem) }
 
   var rows = List<List<Square>>()
   for index, text in lines {
@@ -93,11 +94,11 @@ fn read_squares(lines: [List<Char>], edit bars: List<BarMark>) -> Grid {
     invariant as_written(bars) == as_written(old bars) + bars_in(lines[..index])
     invariant every squares in rows { squares.size == rows[0].size and has_no_bars(squares) }
     invariant every i in 0..index {
-      every character in lines[i] { is_allowed(character) }
+      every character in lines[i] { is_allowed(character, is_draft) }
     }
 
     line = index + 1
-    squares = read_row(text, line, rows.size, edit bars)
+    squares = read_row(text, line, rows.size, is_draft, edit bars)
     if squares.is_empty() { continue }
     if rows.first() is some(first) and squares.size != first.size {
       fail Problem.uneven_row(line, squares.size, first.size)
@@ -163,8 +164,14 @@ fn decode(input: [u8]) -> List<List<Char>> {
 }
 
 // Returns the line's squares, and adds its bars to `bars`.
-fn read_row(text: [Char], line: Int, row: Int, edit bars: List<BarMark>) -> List<Square> {
-  claim succeeds == every character in text { is_allowed(character) }
+fn read_row(
+  text: [Char],
+  line: Int,
+  row: Int,
+  is_draft: Bool,
+  edit bars: List<BarMark>,
+) -> List<Square> {
+  claim succeeds == every character in text { is_allowed(character, is_draft) }
   claim if succeeds {
     result.map(square => square.letter) == squares_in(text) and has_no_bars(result)
   }
@@ -177,7 +184,7 @@ fn read_row(text: [Char], line: Int, row: Int, edit bars: List<BarMark>) -> List
     problem is :unknown_character(position, found)
       and position.line == line
       and text.get(position.character - 1) == found
-      and not is_allowed(found)
+      and not is_allowed(found, is_draft)
   }
 
   var squares = List<Square>()
@@ -195,6 +202,7 @@ fn read_row(text: [Char], line: Int, row: Int, edit bars: List<BarMark>) -> List
       '|' => bars.push(BarMark { after: latest, direction: :across, position })
       '_' => bars.push(BarMark { after: latest, direction: :down, position })
       '#' => squares.push(Square { letter: none })
+      '?' if is_draft => squares.push(Square { letter: unfilled })
       _ if is_visible_letter(character) => squares.push(Square { letter: capital(character) })
       else => fail Problem.unknown_character(position, character)
     }

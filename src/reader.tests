@@ -1,7 +1,7 @@
 import tasks
 
-fn refusal(input: [u8]) -> Text {
-  _ = read_grid(input) catch problem { return problem.message() }
+fn refusal(input: [u8], is_draft: Bool = false) -> Text {
+  _ = read_grid(input, is_draft) catch problem { return problem.message() }
   "accepted"
 }
 
@@ -121,6 +121,31 @@ test "a hieroglyphic blank doesn't fill a square either" {
   expect refusal("A{blank}\nCD")
     == "line 1, character 2: expected a letter, # for a black square, or | or _ for a bar, "
       + "but found U+{shown}"
+}
+
+test "a draft's ? is a white square, and takes bars" {
+  expect read_grid("?_|a\n? #", is_draft: true).rows == [
+    [Square { letter: '?', has_bar_right: true, has_bar_below: true }, Square { letter: 'A' }],
+    [Square { letter: '?' }, Square { letter: none }],
+  ]
+}
+
+test "a draft may have no filled square or no unfilled one, but needs a white one" {
+  expect refusal(each("?", "??\n?#", "AB"), is_draft: true) == "accepted"
+  expect refusal(each("", "##"), is_draft: true) == "the grid has no letters"
+}
+
+test "any other mistake is refused in a draft as it is in a filled grid" {
+  draft = each("?.", "?\u{3164}", "?\u{ff1f}", "??\n?", "?|", "?|#", "#_\n?", "?||?")
+  expect refusal(draft, is_draft: true) == refusal(draft.replace("?", "A"))
+  expect read_grid(draft, is_draft: true) fails _
+}
+
+test "an unfilled square takes no accent" {
+  expect read_grid("?\u{301}", is_draft: true) fails :unknown_character(
+    Position { line: 1, character: 2 },
+    '\u{301}',
+  )
 }
 
 test "a bar belongs to the letter before it" {
