@@ -1,8 +1,8 @@
 import ./numbering
 import ./reader { read_grid }
 
-fn repeats(text: Str) -> Text {
-  grid = read_grid(text)
+fn repeats(text: Str, is_draft: Bool = false) -> Text {
+  grid = read_grid(text, is_draft)
   repeated_answers(numbering.entries(grid, :across) + numbering.entries(grid, :down))
     .map(uses => uses.map(entry => "{entry.number} {entry.direction.name}").join(", "))
     .join("; ")
@@ -19,4 +19,12 @@ test "an across answer can repeat a down one, in any case" {
 
 test "a part of an answer, its reverse and a lone letter aren't repeats" {
   expect repeats(each("CAT#CATS", "TOP#POT", "A#A|A", "ÉTÉ#ETE")) == ""
+}
+
+test "an entry with an unfilled square repeats nothing" {
+  expect repeats(each("??\n??", "C?T#C?T", "C?T#CAT", "CA?\nA##\n?##"), is_draft: true) == ""
+}
+
+test "a draft's filled entries are still compared" {
+  expect repeats("CAT#C?T#CAT#C?T", is_draft: true) == "1 across, 3 across"
 }
