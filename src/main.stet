@@ -1,6 +1,6 @@
 // crossword-audit [OPTIONS] FILE
 //
-// Reads a filled crossword grid, and prints a report on it.
+// Reads a crossword grid, and prints a report on it.
 import cli
 import io
 import system
@@ -25,6 +25,7 @@ const exit_output_lost: u8 = 3
 // If an option is repeated, the last one counts.
 data Options {
   file: cli.FileOrDash,          // the grid, or - for standard input
+  draft: Bool,                   // allow ? for a white square that has no letter yet
   styles: List<Style>,           // the house style to audit by
   min_lengths: List<MinLength>,  // replace the style's shortest entry
   round_up: Bool,                // round the unchecked letters allowed up, and not down
@@ -57,16 +58,18 @@ fn report_error(exit_code: u8, message: Str) -> u8 {
 
 fn main() -> u8 {
   // Whatever is read is audited, and gives the exit code. Input that can't be read gives 2.
-  claim before print_audit(audited, _) {
+  claim before print_audit(audited, _, _) {
     last io.Reader.read_all returned input and audited == input
   }
 
-  // It's audited by the rules that the options give.
-  claim before print_audit(_, rules) {
-    last cli.read<Options> returned options and rules == options.rules()
+  // It's audited by the rules that the options give, and as a draft only if they say so.
+  claim before print_audit(_, rules, is_draft) {
+    last cli.read<Options> returned options
+      and rules == options.rules()
+      and is_draft == options.draft
   }
 
-  claim every print_audit(_, _) returned code { result == code }
+  claim every print_audit(_, _, _) returned code { result == code }
   claim after io.Reader.read_all(_, _) returned _ { print_audit called }
   claim if print_audit never called and cli.report never called {
     result == 2 and (io.reader_or_stdin failed _ or io.Reader.read_all failed _)
@@ -77,29 +80,29 @@ fn main() -> u8 {
     return report_error(exit_bad_input, "{e}")
   }
 
-  print_audit(input, options.rules())
+  print_audit(input, options.rules(), options.draft)
 }
 
 // Returns the exit code. The claims give the codes as README.md does, and not by their constants.
-fn print_audit(input: [u8], rules: Rules?) -> u8 {
+fn print_audit(input: [u8], rules: Rules?, is_draft: Bool) -> u8 {
   // A file that's refused gets no report.
-  claim (result == 2) == (reader.read_grid(input) fails _)
+  claim (result == 2) == (reader.read_grid(input, is_draft) fails _)
   claim if result == 2 { io.printed() == "" }
 
   // Any other gets its whole report and the code of its verdict, unless the output is lost.
   claim (result == 3) == (io.with_stdout failed _)
-  claim if reader.read_grid(input) returns grid and result != 3 {
+  claim if reader.read_grid(input, is_draft) returns grid and result != 3 {
     findings = audit.audit(grid, rules)
-    io.printed() == report.render(grid, findings)
+    io.printed() == report.render(grid, findings, is_draft)
       and result == if findings.fault_count() == 0 { 0 } else { 1 }
   }
 
-  grid = reader.read_grid(input) catch problem {
+  grid = reader.read_grid(input, is_draft) catch problem {
     return report_error(exit_bad_input, problem.message())
   }
 
   findings = audit.audit(grid, rules)
-  io.with_stdout(print => print(report.render(grid, findings))) catch e {
+  io.with_stdout(print => print(report.render(grid, findings, is_draft))) catch e {
     return report_error(exit_output_lost, "the report is incomplete: {e}")
   }
 

@@ -31,7 +31,11 @@ pub fn Problem.message(self) -> Text {
   match self {
     :no_letters => "the grid has no letters"
     :not_utf8(line) => "line {line}: the text isn't UTF-8"
-    :unknown_character(position, found) => "{position}: expected a letter, # for a black square, or | or _ for a bar, but found {describe(found)}"
+    :unknown_character(position, found) => {
+      hint = if found == unfilled { " (an unfilled square needs --draft)" } else { "" }
+      "{position}: expected a letter, # for a black square, or | or _ for a bar, "
+        + "but found {describe(found)}{hint}"
+    }
     :uneven_row(line, squares, expected) =>
       "line {line}: this row has {squares.with_noun("square")}, but the first has {expected}"
     :misplaced_bar(position) => "{position}: a bar has to lie between two letters"

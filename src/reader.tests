@@ -102,7 +102,13 @@ test "a mistake is refused with its line" {
 }
 
 test "an unfilled square or a stray character is refused with its position" {
-  (character, shown) = each((".", "'.'"), ("?", "'?'"), ("7", "'7'"), ("\u{1b}", "U+001B"))
+  (character, shown) = each(
+    (".", "'.'"),
+    ("?", "'?' (an unfilled square needs --draft)"),
+    ("7", "'7'"),
+    ("\u{1b}", "U+001B"),
+  )
+
   expect refusal("ABC\nÉ {character}F")
     == "line 2, character 3: expected a letter, # for a black square, or | or _ for a bar, "
       + "but found {shown}"

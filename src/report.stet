@@ -2,12 +2,12 @@
 import ./audit { Audit }
 import ./checking { Checking }
 import ./drawing
-import ./grid { Direction, Grid, Place }
+import ./grid { Direction, Grid, Place, unfilled }
 import ./numbering { Entry }
 import ./style { Rules }
 import ./symmetry
 
-pub fn render(grid: Grid, audit: Audit) -> Text {
+pub fn render(grid: Grid, audit: Audit, is_draft: Bool = false) -> Text {
   var checks: List<Text> = [
     check_result("Symmetry", symmetry_faults(grid, audit)),
     check_result("Connection", audit.cut_off_areas.map(cut_off_area)),
@@ -24,6 +24,8 @@ pub fn render(grid: Grid, audit: Audit) -> Text {
       checks.push(check_result("Checking", badly_checked))
     }
   }
+
+  if is_draft { checks.insert(0, draft_line(grid)) }
 
   parts: List<Text> = [
     drawing.draw(grid),
@@ -45,6 +47,11 @@ fn entry_list(title: Str, entries: [Entry]) -> Text {
 fn entry_line(entry: Entry, number_width: Int) -> Text {
   number = "{entry.number}".pad_start(number_width)
   "{number}  {entry.word()} ({entry.answer.size})"
+}
+
+fn draft_line(grid: Grid) -> Text {
+  count = grid.places().count(place => grid.letter(place) == unfilled)
+  "Draft: {count.with_noun("unfilled square")}\n"
 }
 
 // This counts every unchecked square, whether or not it's a fault.
