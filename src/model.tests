@@ -43,7 +43,7 @@ pub fn picture_of(rows: [List<Cell>]) -> Picture {
 }
 
 fn Picture.at(self, point: Point) -> Char { @marks.get(point) else ' ' }
-fn Picture.is_letter(self, point: Point) -> Bool { @at(point) is 'A' | 'B' }
+fn Picture.is_letter(self, point: Point) -> Bool { @at(point) is 'A' | 'B' | '?' }
 
 fn Picture.squares(self) -> List<Point> {
   var squares = List<Point>()
@@ -55,6 +55,16 @@ fn Picture.squares(self) -> List<Point> {
 }
 
 pub fn Picture.has_letters(self) -> Bool { @squares().any(point => @is_letter(point)) }
+
+// Returns a draft, with a ? for each letter whose square is marked, counting in reading order.
+pub fn Picture.erased(self, is_erased: [Bool]) -> Picture {
+  var marks = copy @marks
+  for index, point in @squares() {
+    if is_erased[index] and @is_letter(point) { marks[point] = '?' }
+  }
+
+  Picture { height: @height, width: @width, marks }
+}
 
 pub fn Picture.file(self) -> Text {
   var text = ""
@@ -181,7 +191,7 @@ fn duplicates(words: [Word]) -> List<Text> {
   var faults = List<Text>()
   for word in words {
     same = words.filter(other => other.letters == word.letters)
-    if same.size == 1 or same[0] != word { continue }
+    if word.letters.contains("?") or same.size == 1 or same[0] != word { continue }
     uses = same.map(use => "{number(use, words)} {use.direction} ({location(use.points[0])})")
     faults.push("{word.letters} is at {uses.join(" and ")}")
   }
@@ -254,7 +264,7 @@ fn Picture.tally(self, words: [Word]) -> Text {
 }
 
 // Returns the whole report, for a grid with no more than 999 squares.
-pub fn Picture.report(self, house: House?) -> Text {
+pub fn Picture.report(self, house: House?, is_draft: Bool) -> Text {
   words = @words()
   var text = "{@drawing(words)}\n{listing("Across", words)}\n{listing("Down", words)}\n", total = 0
   is_lenient = house is some(given) and given.style != "american"
@@ -264,6 +274,10 @@ pub fn Picture.report(self, house: House?) -> Text {
     ("Duplicate answers", duplicates(words)),
     ("Unchecked squares", @unchecked(words, if is_lenient { 1 } else { 2 })),
   ]
+
+  if is_draft {
+    text.add("Draft: {@file().count("?").with_noun("unfilled square")}\n")
+  }
 
   if house is some(chosen) {
     text.add("Style {chosen.style}: {@tally(words)}\n")

@@ -1,22 +1,25 @@
 // These compare the report on a grid's text with the model's.
 import random
 import ./audit as auditor
-import ./model { Cell, Content, House }
+import ./model { Cell, Content, House, Picture }
 import ./reader { read_grid }
 import ./style { Style }
 
 type Side = Int where 1 <= it <= 7
 
-// Compares the reports without a style, and then with each of these rules.
 fn expect_agreement(rows: [List<Cell>], styles: [Rules]) {
-  picture = model.picture_of(rows)
+  expect_same_reports(model.picture_of(rows), styles, is_draft: false)
+}
+
+// Compares the reports without a style, and then with each of these rules.
+fn expect_same_reports(picture: Picture, styles: [Rules], is_draft: Bool) {
   if not picture.has_letters() {
-    expect read_grid(picture.file()) fails :no_letters
+    expect read_grid(picture.file(), is_draft) fails :no_letters
     return
   }
 
-  grid = read_grid(picture.file())
-  expect render(grid, auditor.audit(grid, none)) == picture.report(none)
+  grid = read_grid(picture.file(), is_draft)
+  expect render(grid, auditor.audit(grid, none), is_draft) == picture.report(none, is_draft)
   for rules in styles {
     house = House {
       style: rules.style.name,
@@ -24,7 +27,7 @@ fn expect_agreement(rows: [List<Cell>], styles: [Rules]) {
       round_up: rules.rounds_up,
     }
 
-    expect render(grid, auditor.audit(grid, rules)) == picture.report(house)
+    expect render(grid, auditor.audit(grid, rules), is_draft) == picture.report(house, is_draft)
   }
 }
 
@@ -34,9 +37,23 @@ test "matches the model on any grid" (height: Side, width: Side, cells: [Cell; 4
   ])
 }
 
+test "matches the model on any draft" (
+  height: Side,
+  width: Side,
+  cells: [Cell; 49],
+  is_erased: [Bool; 49],
+  rules: Rules,
+) {
+  filled =
+    model.picture_of(List.filled_by(height, row => copy cells[row * width..(row + 1) * width]))
+  for erased in [is_erased, [false; 49], [true; 49]] {
+    expect_same_reports(filled.erased(erased), [rules], is_draft: true)
+  }
+}
+
 // The grids above are mostly walls. These have long words and numbers of three digits, and are
 // symmetric but for the one square that's changed.
-test "matches the model on a full-size grid" (
+test "matches the model on a full-size grid, and on a draft of it" (
   seed: u64,
   changed: u16,
   replacement: Cell,
@@ -61,7 +78,11 @@ test "matches the model on a full-size grid" (
   }
 
   cells[Int(changed) % cells.size] = replacement
-  expect_agreement(List.filled_by(side, row => copy cells[row * side..(row + 1) * side]), [rules])
+  rows = List.filled_by(side, row => copy cells[row * side..(row + 1) * side])
+  expect_agreement(rows, [rules])
+
+  draft = model.picture_of(rows).erased(List.filled_by(cells.size, _ => rng.below(4) == 0))
+  expect_same_reports(draft, [rules], is_draft: true)
 }
 
 test "matches the model on every pattern of six squares" {

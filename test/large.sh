@@ -45,3 +45,10 @@ expect_verdict '500,001 faults found.' --style american
 repeat A 1000000 > grid
 expect_verdict '1 fault found.' --style british
 expect_line ' 999999, 1000000: too many (500000 allowed); three in a row; two at an end'
+
+# A draft of a million squares. Its entries all look alike, but its one fault is the black square.
+{ printf '#'; repeat '?' 999; echo; yes "$(repeat '?' 1000)" | head -n 999; } > grid
+expect_verdict '1 fault found.' --draft
+expect_line 'Draft: 999,999 unfilled squares'
+expect_verdict '1 fault found.' --draft --style barred
+expect_line 'Style barred: 2,000 entries, 1 black square, 999,999 letters, 0 unchecked'
