@@ -3,7 +3,8 @@
 `crossword-audit FILE` numbers a filled crossword grid, blocked or barred, and lists its entries. It
 reports broken half-turn symmetry, cut-off areas, duplicate answers and unchecked squares, each with
 its row and column, counted from 1 at the top left. With a [house style](#house-styles), it also
-reports entries that are too short or badly checked.
+reports entries that are too short or badly checked. A [draft](#drafts) can be audited before it's
+filled.
 
     stet build -o tmp/crossword-audit
     tmp/crossword-audit examples/blocked.txt    # or - to read standard input
@@ -20,12 +21,13 @@ but write a Turkish grid in capitals, since i and ı are both read as I.
 |-|-|
 | `A` | a square with that letter, from any alphabet |
 | `#` | a black square |
+| `?` | a white square with no letter yet, in a [draft](#drafts) only |
 | `A\|` | a letter with a bar on its right |
 | `A_` | a letter with a bar below it |
 | `A_\|` | a letter with both |
 
-A bar has to lie between two letters. Anything else, such as an unfilled square or a row of the
-wrong length, is refused with its line in the file. This is examples/barred.txt:
+A bar has to lie between two letters. Anything else, such as a `.` or a row of the wrong length, is
+refused with its line in the file. This is examples/barred.txt:
 
     C A T|H
     A R E A
@@ -98,6 +100,34 @@ come before or after FILE, and if one is repeated, the last counts.
 - **Short entries** are still numbered, listed and compared for duplicates.
 - **Checking** is left out for `american`. It has one fault for each entry that breaks a rule, with
   the place of each unchecked letter in the entry, counted from 1, and every reason that applies.
+
+## Drafts
+`--draft` audits a pattern of black squares and bars before it's filled. It may come before or after
+FILE, with or without a style. Write `?` for each white square that has no letter yet, whether
+that's all of them, some or none. A `?` takes bars, is numbered, belongs to entries and counts as a
+letter, and it's shown wherever its letter would be, as in `1  C?T (3)`. This is examples/draft.txt:
+
+    C ? T|?
+    ? ? ? ?
+    ? ? ? ?
+
+`tmp/crossword-audit --draft examples/draft.txt` ends its report with:
+
+    Draft: 10 unfilled squares
+    Symmetry: 1 fault
+      the bar right of row 1, column 3 has no partner right of row 3, column 1
+    Connection: ok
+    Duplicate answers: ok
+    Unchecked squares: 1 fault
+      ? at row 1, column 4 has no across word
+
+    2 faults found.
+
+- The **Draft** line comes before any Style line, and is there even when the count is 0.
+- A draft has the same numbers, and the same faults of pattern, as any grid filled in from it.
+- **Duplicate answers** is the one section whose faults depend on the letters. An entry with a `?`
+  repeats nothing, but an answer that's completely filled in twice is a fault even in a draft.
+- Without `--draft`, a `?` is refused. A `.` is refused either way.
 
 ## What's proved and what's tested
 The proofs are about runs that finish. src/notation.stet says what a file means, src/terms.stet

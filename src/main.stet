@@ -14,7 +14,7 @@ const exit_has_faults: u8 = 1
 const exit_bad_input: u8 = 2
 const exit_output_lost: u8 = 3
 
-// Numbers a filled crossword grid, and audits it.
+// Numbers a crossword grid, and audits it.
 // Write a row on each line, with a letter for each white square and # for each black one.
 // After a letter, | is a bar on its right, and _ is a bar below it.
 // A letter is unchecked unless it's in both an across and a down entry. Without a style, each
@@ -22,10 +22,12 @@ const exit_output_lost: u8 = 3
 // american: 3 letters or more, and none unchecked.
 // british: 3 letters or more, and up to half unchecked, but not three in a row or two at an end.
 // barred: 4 letters or more, and up to a third unchecked, but not two in a row.
+// With --draft, ? is a white square that has no letter yet, so a pattern can be audited before it's
+// filled. Only entries that are completely filled are compared for duplicates.
 // If an option is repeated, the last one counts.
 data Options {
   file: cli.FileOrDash,          // the grid, or - for standard input
-  draft: Bool,                   // allow ? for a white square that has no letter yet
+  draft: Bool,                   // audit a draft, which may have unfilled squares
   styles: List<Style>,           // the house style to audit by
   min_lengths: List<MinLength>,  // replace the style's shortest entry
   round_up: Bool,                // round the unchecked letters allowed up, and not down

@@ -28,6 +28,7 @@ expect_text err 'no such file or folder'
 expect_exit 0 "$PROGRAM" --help
 expect_text out 'each black one'
 for style in american british barred; do expect_text out "$style: "; done
+expect_text out 'With --draft, ? is a white square'
 
 printf 'A|B\nCD\n' > faulty
 expect_exit 1 "$PROGRAM" - < faulty
