@@ -57,6 +57,11 @@ pub fn audit(grid: Grid, rules: Rules?) -> Audit {
       }
   }
 
+  // This lets a proof about an audit use what's known of its parts.
+  claim numbering.entries(grid, :across) returns _
+    and numbering.entries(grid, :down) returns _
+    and connection.cut_off_areas(grid) returns _
+
   claim result.rules == rules
   claim result.across == numbering.entries(grid, :across)
   claim result.down == numbering.entries(grid, :down)

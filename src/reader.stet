@@ -63,6 +63,11 @@ pub fn read_grid(input: [u8], is_draft: Bool = false) -> Grid {
 
   claim if succeeds { has_bars_only_between_letters(result) }
 
+  // Only a draft can have an unfilled square, wherever in the file it is.
+  claim if not is_draft and decode(input) returns lines and lines.any(line => line.has('?')) {
+    fails
+  }
+
   // A refusal never sends the constructor to the wrong place.
   claim if fails problem {
     if decode(input) returns lines {

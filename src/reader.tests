@@ -147,6 +147,12 @@ test "any other mistake is refused in a draft as it is in a filled grid" {
   expect read_grid(draft, is_draft: true) fails _
 }
 
+// Otherwise a filled grid could hide a repeated answer. The prover can't see this in Unicode's
+// tables.
+test "no letter is read as an unfilled square" {
+  for letter in visible_letters() { expect read_grid("{letter}").rows[0][0].letter != '?' }
+}
+
 test "an unfilled square takes no accent" {
   expect read_grid("?\u{301}", is_draft: true) fails :unknown_character(
     Position { line: 1, character: 2 },
