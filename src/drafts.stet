@@ -5,10 +5,7 @@ import ./grid { Direction, Grid, Place }
 import ./numbering { Entry }
 import ./style { Rules }
 import ./style_terms { is_badly_checked, is_too_short, unchecked_letters }
-import ./terms {
-  are_linked, is_barred, is_connected, is_main_area, is_sealed, is_in_reading_order, is_white,
-  reads_before,
-}
+import ./terms { is_barred, is_connected, is_in_reading_order, is_sealed, is_white, reads_before }
 
 // Whether two grids differ only in what's written in their white squares.
 pub spec fn has_same_pattern(a: Grid, b: Grid) -> Bool {
@@ -159,20 +156,14 @@ proof fn same_areas(draft: Grid, filled: Grid) {
     has_twin(draft, filled, area)
   }
 
-  prove every area in b {
-    any other in a { other[0] == area[0] }
-  } by {
-    has_twin(filled, draft, area)
-  }
-
   same_places(a.map(area => area[0]), b.map(area => area[0]))
 }
 
+// Each area of one grid is an area of the other, and begins at the same square.
 proof fn has_twin(one: Grid, other: Grid, area: [Place]) {
   require has_same_pattern(one, other), connection.areas(one).has(area)
   claim any twin in connection.areas(other) { twin[0] == area[0] and is_same_area(area, twin) }
 
-  prove is_white(other, area[0].row, area[0].column)
   prove every twin in connection.areas(other) {
     if twin.has(area[0]) { is_same_area(area, twin) }
   } by {
@@ -180,6 +171,7 @@ proof fn has_twin(one: Grid, other: Grid, area: [Place]) {
   }
 }
 
+// Two areas that share a square are the same.
 proof fn same_area(one: Grid, other: Grid, a: [Place], b: [Place]) {
   require has_same_pattern(one, other)
   require is_connected(one, a), is_sealed(one, a), a.all_distinct(place => place)
