@@ -131,18 +131,21 @@ letter, and it's shown wherever its letter would be, as in `1  C?T (3)`. This is
 
 ## What's proved and what's tested
 The proofs are about runs that finish. src/notation.stet says what a file means, src/terms.stet
-defines the spec's terms, and src/style_terms.stet gives the styles' rules.
+defines the spec's terms, and src/style_terms.stet gives the styles' rules. In a draft, `?` counts
+as a letter.
 
 **Proved of reading a file**
 - A file is read exactly when it's UTF-8, has no stray character, makes a rectangle with at least
   one letter, and has each bar once and between two letters.
+- Without `--draft`, a file with a `?` in it is refused, so it never passes.
 - The grid has just the letters, black squares and bars that were written, where they were written.
 - A refusal is for a mistake that the file has, at the line and character that it gives.
 - Reading always ends, and never panics.
 
 These take Stet's libraries as given for splitting lines, composing accents, and what Unicode calls
 a letter or its capital. It's only tested, on all of Unicode, that each visible letter fills one
-square whether it's typed whole or in parts, and that each but İ reads the same in either case.
+square whether it's typed whole or in parts, that none is read as `?`, and that each but İ reads the
+same in either case.
 
 **Proved of what the audit finds**
 - Every word of two or more letters is listed once, and runs exactly from one edge, black square or
@@ -155,6 +158,7 @@ square whether it's typed whole or in parts, and that each but İ reads the same
   in one area, once. All count as cut off but the largest, or of those that tie, the one that begins
   first in reading order.
 - Each answer that's used more than once is listed once, with all its uses, and no other answer is.
+  An entry with a `?` has no answer yet, and is never listed.
 - The unchecked squares are exactly the letters that lack an across word or a down word, each listed
   once, in reading order. For `british` and `barred`, they're exactly the letters that lack both.
 - An entry is listed as short, or for its checking, exactly when it breaks the chosen rules. It's in
@@ -167,6 +171,9 @@ square whether it's typed whole or in parts, and that each but İ reads the same
   forbid.
 - In a grid that passes, under any rules, every letter is in an entry, and every entry is crossed by
   another.
+- Grids with the same black squares and bars, such as a draft and any grid that's filled in from it,
+  have the same numbers. Under the same rules, they have the same faults in the same places and
+  order, apart from repeated answers.
 - The audit never panics, though it could run out of memory. That it ends is only tested.
 
 **Proved of the command**
@@ -174,18 +181,18 @@ square whether it's typed whole or in parts, and that each but İ reads the same
 - For any other file, the report on its own audit is printed whole, and the exit code is 0 if it has
   no faults and 1 if it has some. If writing the report fails, the code is 3, except that a
   closed pipe ends the run first.
-- The audit goes by the style, the shortest entry and the rounding that were read from the options.
-  Reading and refusing the options is only tested.
+- The audit goes by the style, the shortest entry and the rounding that were read from the options,
+  and the file is a draft just when they say so. Reading and refusing the options is only tested.
 
 **Only tested**
 - The text of the report and of the drawing, including how rows, columns and numbers are written
-  there, the partner that's named for a square or a bar, the counts in the Style line, which
-  sections are printed, and that writing them never panics. The whole report, drawing included, is
-  compared with an independent model's. That's done with and without a style on generated grids of
-  up to 7 by 7 and of 21 by 21, with each style on every way to check an entry of up to nine
-  letters, and without a style on every pattern of six squares.
+  there, the partner that's named for a square or a bar, the counts in the Draft and Style lines,
+  which sections are printed, and that writing them never panics. The whole report, drawing
+  included, is compared with an independent model's. That's done with and without a style on
+  generated grids and drafts of up to 7 by 7 and of 21 by 21, with each style on every way to check
+  an entry of up to nine letters, and without a style on every pattern of six squares.
 - The wording of refusals, the command line, and opening the file that it names.
-- Very large grids. A script runs some of a million squares, with and without a style.
+- Very large grids. A script runs some of a million squares, with and without a style, and a draft.
 
 No rule rests on a check at run time. The few such checks that remain are for bugs, as in writing
 out a repeated answer that has no entries.
