@@ -142,21 +142,30 @@ as a letter.
 - A refusal is for a mistake that the file has, at the line and character that it gives.
 - Reading always ends, and never panics.
 
-These take Stet's libraries as given for splitting lines, composing accents, and what Unicode calls
-a letter or its capital. It's only tested, on all of Unicode, that each visible letter fills one
-square whether it's typed whole or in parts, that none is read as `?`, and that each but İ reads the
-same in either case.
+These rules start from the file's lines after each letter has been joined to its accents or marks.
+The tool does some of that joining itself, and is proved to leave a line alone if all its characters
+are allowed. For any other line, it's only tested that nothing is lost or changed, such as a stray
+character that should get the file refused.
+
+Stet's libraries are trusted to split lines, to do the rest of the joining, and to say what's a
+letter and what its capital is. Tests on all of Unicode check that:
+- each visible letter fills one square, whether it's typed whole or in parts
+- no letter is read as `?`
+- each letter but İ reads the same in either case.
 
 **Proved of what the audit finds**
+
+These are about the entries and faults that are worked out. That the printed report shows them all,
+and shows them correctly, is only tested.
 - Every word of two or more letters is listed once, and runs exactly from one edge, black square or
   bar to the next.
 - Numbers go in reading order to just the squares that begin an entry, one to a square, and each
   entry has the number of its first square. The numbers worked out for the drawing are the same.
-- The black squares, the bars on the right and the bars below that are found are exactly those with
-  no partner after a half turn. Each is listed once, with its own kind, in reading order.
-- The letters are divided into areas that are each connected and have no way out, with each letter
-  in one area, once. All count as cut off but the largest, or of those that tie, the one that begins
-  first in reading order.
+- A black square or a bar is listed exactly when it has no partner after a half turn. Each is listed
+  once, in reading order among those of its kind.
+- Two letters are in the same area exactly when there's a way between them that crosses no black
+  square or bar. Every area but the largest is listed as cut off. If several tie for largest, the
+  first in reading order is the one that isn't listed.
 - Each answer that's used more than once is listed once, with all its uses, and no other answer is.
   An entry with a `?` has no answer yet, and is never listed.
 - The unchecked squares are exactly the letters that lack an across word or a down word, each listed
@@ -166,9 +175,8 @@ same in either case.
   unchecked letters, and just the reasons that apply, in order.
 - No style changes the entries or their numbers, or hides broken symmetry, a cut-off area, a
   repeated answer or a letter that's in no entry.
-- The count of faults has one for each of those, and is zero exactly when the grid is symmetric, is
-  in one piece, repeats no answer, and has no unchecked square or entry that the chosen rules
-  forbid.
+- Each fault that's listed counts once. The total is zero exactly when the grid is symmetric, is in
+  one piece, repeats no answer, and has no unchecked square or entry that the chosen rules forbid.
 - In a grid that passes, under any rules, every letter is in an entry, and every entry is crossed by
   another.
 - Grids with the same black squares and bars, such as a draft and any grid that's filled in from it,
@@ -178,11 +186,11 @@ same in either case.
 
 **Proved of the command**
 - Input that can't be read exits with 2. So does a file that's refused, and it gets no report.
-- For any other file, the report on its own audit is printed whole, and the exit code is 0 if it has
-  no faults and 1 if it has some. If writing the report fails, the code is 3, except that a
-  closed pipe ends the run first.
-- The audit goes by the style, the shortest entry and the rounding that were read from the options,
-  and the file is a draft just when they say so. Reading and refusing the options is only tested.
+- Any other file is audited, and its report is printed to the end. The exit code is 0 if it has no
+  faults and 1 if it has some. If writing the report fails, the code is 3, except that a closed pipe
+  ends the run first.
+- Once `--style`, `--min-length`, `--round-up` and `--draft` have been read, the audit goes by them.
+  Reading and refusing the options is only tested.
 
 **Only tested**
 - The text of the report and of the drawing, including how rows, columns and numbers are written
@@ -194,5 +202,4 @@ same in either case.
 - The wording of refusals, the command line, and opening the file that it names.
 - Very large grids. A script runs some of a million squares, with and without a style, and a draft.
 
-No rule rests on a check at run time. The few such checks that remain are for bugs, as in writing
-out a repeated answer that has no entries.
+None of the proved rules relies on the tool checking its own answer as it runs.
