@@ -731,3 +731,26 @@ test "a repeated answer that's filled in is still a fault in a draft" with scena
       """)
   })
 }
+
+test "a blank line between two rows is refused, and the first one is named" with scenarios {
+  (options, grid, line) = each(
+    ("", "CAT\nORE\nWED\n\nBIG\nANY\nTKS\n", 4),
+    ("", "CAT\n   \nWED\n", 2),
+    ("", "CAT\r\n\r\nORE\r\n\r\nWED\r\n\r\n", 2),
+    ("--draft ", "\nC??\n \t \n\n???\n", 3),
+  )
+
+  with_grid(grid, () => {
+    expect run_command("{options}grid.txt") == CommandResult {
+      exit_code: 2,
+      stderr: "crossword-audit: line {line}: a blank line can't lie between two rows\n",
+    }
+  })
+}
+
+test "blank lines before the first row and after the last don't matter" with scenarios {
+  with_grid("\n \nCAT\nORE\nWED\n\t\n\n", () => {
+    expect run_command("grid.txt")
+      == CommandResult { stdout: run_command("-", input: "CAT\nORE\nWED\n").stdout }
+  })
+}
