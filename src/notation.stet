@@ -39,9 +39,29 @@ spec fn content_of(character: Char) -> Char? {
   if folded == 'ß' { 'ẞ' } else { unicode.upper_char(folded) }
 }
 
+pub spec fn is_row(line: [Char]) -> Bool { squares_in(line).size > 0 }
+
 // A line with no squares isn't a row.
 pub spec fn rows_in(lines: [List<Char>]) -> [List<Char?>] {
   lines.map(line => squares_in(line)).filter(squares => squares.size > 0)
+}
+
+// Whether the line at `index` is blank, and has a row somewhere above it and another below.
+pub spec fn is_gap(lines: [List<Char>], index: Int) -> Bool {
+  0 <= index < lines.size
+    and (every character in lines[index] { character is ' ' | '\t' })
+    and (any above in 0..index { is_row(lines[above]) })
+    and any below in index + 1..lines.size { is_row(lines[below]) }
+}
+
+pub spec fn has_unbroken_rows(lines: [List<Char>]) -> Bool {
+  every top in 0..lines.size {
+    every bottom in top..lines.size {
+      if is_row(lines[top]) and is_row(lines[bottom]) {
+        every index in top..bottom { is_row(lines[index]) }
+      }
+    }
+  }
 }
 
 pub spec fn bars_in(lines: [List<Char>]) -> [Bar] {
@@ -60,12 +80,14 @@ pub spec fn bars_in_line(text: [Char], line: Int, row: Int) -> [Bar] {
     + [Bar { line, character: text.size, row, column: squares_in(before).size - 1, direction }]
 }
 
-// Whether the lines have no stray character, and make a rectangle with at least one white square.
+// Whether the lines have no stray character, and make one unbroken rectangle with at least one
+// white square.
 pub spec fn is_rectangle(lines: [List<Char>], is_draft: Bool) -> Bool {
   rows = rows_in(lines)
   (every line in lines {
     every character in line { is_allowed(character, is_draft) }
   })
+    and (every index in 0..lines.size { not is_gap(lines, index) })
     and (every row in rows { row.size == rows[0].size })
     and any row in rows {
       any square in row { square is not none }

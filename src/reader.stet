@@ -4,8 +4,8 @@ import ./grid { Direction, Grid, Place, Square, unfilled }
 import ./letters { rejoin }
 import ./notation {
   Bar, are_well_placed, bars_in, bars_in_line, has_bad_encoding, has_bar_mistake, has_just,
-  has_mistake, is_allowed, is_rectangle, is_repeat, is_valid, letters_of, lies_between_letters,
-  rows_in, squares_in,
+  has_mistake, has_unbroken_rows, is_allowed, is_rectangle, is_repeat, is_valid, letters_of,
+  lies_between_letters, rows_in, squares_in,
 }
 import ./terms { has_bars_only_between_letters }
 
@@ -62,6 +62,9 @@ pub fn read_grid(input: [u8], is_draft: Bool = false) -> Grid {
   }
 
   claim if succeeds { has_bars_only_between_letters(result) }
+
+  // No row goes missing, and two grids aren't run together: each line between two rows is a row.
+  claim if succeeds and decode(input) returns lines { has_unbroken_rows(lines) }
 
   // Only a draft can have an unfilled square, wherever in the file it is.
   claim if not is_draft and decode(input) returns lines and lines.any(line => line.has('?')) {
