@@ -32,6 +32,7 @@
 12. A draft has the same numbers, and the same faults of pattern, as any grid that's filled in from
     it. Those are all the faults but repeated answers.
 13. Without `--draft`, a grid with an unfilled square never passes.
+14. A file with a blank line between two rows is never audited, even as a draft.
 
 ## Other rules
 - A grid may be any rectangle, but needs at least one letter. In a draft, `?` counts as a letter,

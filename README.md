@@ -14,8 +14,9 @@ or the command line is wrong, and 3 if the report couldn't be written. If its ou
 early, as by `| head`, it ends quietly with 141.
 
 ## Writing a grid
-Write one row on each line of a UTF-8 text file. Case, spaces, tabs and blank lines don't matter,
-but write a Turkish grid in capitals, since i and ı are both read as I.
+Write one row on each line of a UTF-8 text file. Case, spaces and tabs don't matter, but write a
+Turkish grid in capitals, since i and ı are both read as I. A blank line, which is empty or has only
+spaces and tabs, may come before the first row or after the last, but is refused between two rows.
 
 | Write | For |
 |-|-|
@@ -136,10 +137,12 @@ as a letter.
 
 **Proved of reading a file**
 - A file is read exactly when it's UTF-8, has no stray character, makes a rectangle with at least
-  one letter, and has each bar once and between two letters.
+  one letter and no blank line between two rows, and has each bar once and between two letters.
+- In a file that's read, every line between two rows is a row.
 - Without `--draft`, a file with a `?` in it is refused, so it never passes.
 - The grid has just the letters, black squares and bars that were written, where they were written.
-- A refusal is for a mistake that the file has, at the line and character that it gives.
+- A refusal is for a mistake that the file has, at the line and character that it gives. If it's
+  for a blank line, that's the first one between two rows.
 - Reading always ends, and never panics.
 
 These rules start from the file's lines after each letter has been joined to its accents or marks.

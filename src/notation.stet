@@ -49,9 +49,17 @@ pub spec fn rows_in(lines: [List<Char>]) -> [List<Char?>] {
 // Whether the line at `index` is blank, and has a row somewhere above it and another below.
 pub spec fn is_gap(lines: [List<Char>], index: Int) -> Bool {
   0 <= index < lines.size
-    and (every character in lines[index] { character is ' ' | '\t' })
-    and (any above in 0..index { is_row(lines[above]) })
-    and any below in index + 1..lines.size { is_row(lines[below]) }
+    and is_blank(lines[index])
+    and has_row(lines[..index])
+    and has_row(lines[index + 1..])
+}
+
+pub spec fn is_blank(line: [Char]) -> Bool {
+  every character in line { character is ' ' | '\t' }
+}
+
+pub spec fn has_row(lines: [List<Char>]) -> Bool {
+  any line in lines { is_row(line) }
 }
 
 pub spec fn has_unbroken_rows(lines: [List<Char>]) -> Bool {
@@ -161,6 +169,8 @@ pub spec fn has_mistake(lines: [List<Char>], is_draft: Bool, problem: Problem) -
     :unknown_character(position, found) => 1 <= position.line <= lines.size
       and lines[position.line - 1].get(position.character - 1) == found
       and not is_allowed(found, is_draft)
+    :blank_line(line) => is_gap(lines, line - 1)
+      and every earlier in 0..line - 1 { not is_gap(lines, earlier) }
     :uneven_row(line, squares, expected) => 1 <= line <= lines.size
       and squares == squares_in(lines[line - 1]).size
       and squares > 0
@@ -183,4 +193,41 @@ pub spec fn has_bar_mistake(bars: [Bar], rows: [List<Char?>], problem: Problem) 
 
 spec fn is_at(bar: Bar, position: Position) -> Bool {
   bar.line == position.line and bar.character == position.character
+}
+
+// A line that's neither blank nor a row has a bar with no square before it, so it isn't valid.
+pub proof fn valid_rows_are_unbroken(lines: [List<Char>], is_draft: Bool) {
+  require is_valid(lines, is_draft)
+  claim has_unbroken_rows(lines)
+
+  prove every index, line in lines { is_row(line) or is_blank(line) } by {
+    lone_bar_is_listed(lines, index)
+  }
+
+  prove every index in 0..lines.size {
+    if has_row(lines[..index]) and has_row(lines[index + 1..]) { is_row(lines[index]) }
+  } by {
+    prove not is_gap(lines, index)
+  }
+}
+
+proof fn lone_bar_is_listed(lines: [List<Char>], index: Int) {
+  require 0 <= index < lines.size
+  decreases lines.size
+  claim if not is_row(lines[index]) and (lines[index].has('|') or lines[index].has('_')) {
+    any bar in bars_in(lines) { bar.column == -1 }
+  }
+
+  above = lines[..lines.size - 1]
+  if index < above.size {
+    lone_bar_is_listed(above, index)
+  } else {
+    lone_bar_has_no_column(lines[index], lines.size, rows_in(above).size)
+  }
+}
+
+proof fn lone_bar_has_no_column(text: [Char], line: Int, row: Int) {
+  claim if not is_row(text) and (text.has('|') or text.has('_')) {
+    any bar in bars_in_line(text, line, row) { bar.column == -1 }
+  }
 }

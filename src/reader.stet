@@ -4,8 +4,8 @@ import ./grid { Direction, Grid, Place, Square, unfilled }
 import ./letters { rejoin }
 import ./notation {
   Bar, are_well_placed, bars_in, bars_in_line, has_bad_encoding, has_bar_mistake, has_just,
-  has_mistake, has_unbroken_rows, is_allowed, is_rectangle, is_repeat, is_valid, letters_of,
-  lies_between_letters, rows_in, squares_in,
+  has_mistake, has_row, has_unbroken_rows, is_allowed, is_blank, is_rectangle, is_repeat, is_row,
+  is_valid, letters_of, lies_between_letters, rows_in, squares_in, valid_rows_are_unbroken,
 }
 import ./terms { has_bars_only_between_letters }
 
@@ -16,6 +16,7 @@ pub type Problem =
   | no_letters
   | not_utf8(line: Int)
   | unknown_character(Position, Char)
+  | blank_line(line: Int)
   | uneven_row(line: Int, squares: Int, expected: Int)
   | misplaced_bar(Position)
   | repeated_bar(Position)
@@ -36,6 +37,7 @@ pub fn Problem.message(self) -> Text {
       "{position}: expected a letter, # for a black square, or | or _ for a bar, "
         + "but found {describe(found)}{hint}"
     }
+    :blank_line(line) => "line {line}: a blank line can't lie between two rows"
     :uneven_row(line, squares, expected) =>
       "line {line}: this row has {squares.with_noun("square")}, but the first has {expected}"
     :misplaced_bar(position) => "{position}: a bar has to lie between two letters"
@@ -83,6 +85,7 @@ pub fn read_grid(input: [u8], is_draft: Bool = false) -> Grid {
   var bars = List<BarMark>()
   var grid = read_squares(decode(input), is_draft, edit bars)
   add_bars(edit grid, bars)
+  proof valid_rows_are_unbroken(decode(input), is_draft)
   grid
 }
 
@@ -98,6 +101,7 @@ fn read_squares(lines: [List<Char>], is_draft: Bool, edit bars: List<BarMark>) -
   claim if fails problem { has_mistake(lines, is_draft, problem) }
 
   var rows = List<List<Square>>()
+  var blank_line: Int? = none  // The first that comes after a row.
   for index, text in lines {
     // The rows so far are those of the lines so far.
     invariant letters_of(rows) == rows_in(lines[..index])
@@ -109,9 +113,30 @@ fn read_squares(lines: [List<Char>], is_draft: Bool, edit bars: List<BarMark>) -
       every character in lines[i] { is_allowed(character, is_draft) }
     }
 
+    invariant rows.is_empty() == not has_row(lines[..index])
+
+    // No earlier line than `blank_line` is a blank one after a row.
+    invariant every i in 0..if blank_line is some(blank) { blank - 1 } else { index } {
+      not (is_blank(lines[i]) and has_row(lines[..i]))
+    }
+
+    // That line is one, and no row has come since.
+    invariant if blank_line is some(blank) {
+      1 <= blank <= index
+        and is_blank(lines[blank - 1])
+        and has_row(lines[..blank - 1])
+        and every i in blank - 1..index { not is_row(lines[i]) }
+    }
+
     line = index + 1
     squares = read_row(text, line, rows.size, is_draft, edit bars)
-    if squares.is_empty() { continue }
+    if squares.is_empty() {
+      has_only_spaces = text.all(character => character is ' ' | '\t')
+      if has_only_spaces and not rows.is_empty() and blank_line is none { blank_line = line }
+      continue
+    }
+
+    if blank_line is some(blank) { fail Problem.blank_line(blank) }
     if rows.first() is some(first) and squares.size != first.size {
       fail Problem.uneven_row(line, squares.size, first.size)
     }

@@ -12,8 +12,8 @@ test "reads letters and black squares" {
   expect grid.rows[1].map(square => square.letter) == [none, some('C'), some('D')]
 }
 
-test "case, spacing, blank lines and line endings don't matter" {
-  input = each("ab\ncd", " A B \n\tC\tD", "\nAB\n \nCD\n\n", "\u{feff}AB\r\nCD\r\n")
+test "case, spacing, line endings and blank lines around the grid don't matter" {
+  input = each("ab\ncd", " A B \n\tC\tD", "\n \nAB\nCD\n \n\n", "\u{feff}AB\r\nCD\r\n")
   expect read_grid(input) == read_grid("AB\nCD\n")
 }
 
@@ -96,9 +96,28 @@ test "a file with no letters is refused" {
 }
 
 test "a mistake is refused with its line" {
-  expect refusal("AB\n\nC") == "line 3: this row has 1 square, but the first has 2"
+  expect refusal("\nAB\nC") == "line 3: this row has 1 square, but the first has 2"
   expect refusal("AB\nCDE") == "line 2: this row has 3 squares, but the first has 2"
   expect refusal(['A', '\n', 0xc9]) == "line 2: the text isn't UTF-8"
+}
+
+// This starts from the bytes, so it covers the splitting of lines, which the proofs trust.
+test "of all files of six lines, just those with a blank line between two rows are refused for it" {
+  (ending, is_draft) = each(("\n", false), ("\r\n", true))
+  kinds = ["AB", "##", "", " \t"]
+  for pattern in 0..kinds.size.pow(6) {
+    lines = List.filled_by(6, index => kinds[pattern / kinds.size.pow(index) % kinds.size])
+    shape = lines.map(line => if line.is_blank() { " " } else { "x" }).join("")
+    expected = if shape.trim_end().find_bytes("x ") is some(index) {
+      "line {index + 2}: a blank line can't lie between two rows"
+    } else if lines.has("AB") {
+      "accepted"
+    } else {
+      "the grid has no letters"
+    }
+
+    expect refusal(lines.join(ending), is_draft) == expected
+  }
 }
 
 test "an unfilled square or a stray character is refused with its position" {
@@ -161,7 +180,7 @@ test "an unfilled square takes no accent" {
 }
 
 test "a bar belongs to the letter before it" {
-  grid = read_grid(each("A_|B C\nD E|F", "A|_BC\nDE|F", "A _ | B C\n\nD E | F"))
+  grid = read_grid(each("A_|B C\nD E|F", "A|_BC\nDE|F", "\nA _ | B C\nD E | F"))
   expect grid.rows.map(row => row.map(square => square.has_bar_right))
     == [[true, false, false], [false, true, false]]
   expect grid.rows.map(row => row.map(square => square.has_bar_below))
@@ -188,7 +207,7 @@ test "a bar that's written twice is refused" {
 }
 
 test "damaged input is read or refused" (position: u16, new_byte: u8?) {
-  var input = copy "A_B#\r\né D_|E\n\n#FG\n".bytes
+  var input = copy "\nA_B#\r\né D_|E\n#FG\n\n".bytes
   index = Int(position) % input.size
   if new_byte is some(byte) { input[index] = byte } else { input.truncate(index) }
   _ = tasks.isolated(
