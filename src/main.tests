@@ -754,3 +754,52 @@ test "blank lines before the first row and after the last don't matter" with sce
       == CommandResult { stdout: run_command("-", input: "CAT\nORE\nWED\n").stdout }
   })
 }
+
+test "a voicing mark, a stretching stroke or a ligature gets no square" with scenarios {
+  (grid, position, code) = each(
+    ("ｶﾞｽ\nｽｽﾞ\n", "line 1, character 2", "FF9E"),
+    ("ﾊﾝ\nﾊﾟ\n", "line 2, character 2", "FF9F"),
+    ("ب\u{640}\nتم\n", "line 1, character 2", "0640"),
+    ("ﬁT\nON\n", "line 1, character 1", "FB01"),
+  )
+
+  with_grid(grid, () => {
+    expect run_command("grid.txt") == CommandResult {
+      exit_code: 2,
+      stderr: "crossword-audit: {position}: expected a letter, # for a black square, "
+        + "or | or _ for a bar, but found U+{code}\n",
+    }
+  })
+}
+
+test "a long-vowel mark fills a square" with scenarios {
+  expected = """
+    +---+---+
+    |1   2  |
+    | ｶ   ｰ |
+    +   +   +
+    |3      |
+    | ﾒ   ｽ |
+    +---+---+
+
+    Across
+      1  ｶｰ (2)
+      3  ﾒｽ (2)
+
+    Down
+      1  ｶﾒ (2)
+      2  ｰｽ (2)
+
+    Symmetry: ok
+    Connection: ok
+    Duplicate answers: ok
+    Unchecked squares: ok
+
+    No faults found.
+
+    """
+
+  with_grid("ｶｰ\nﾒｽ\n", () => {
+    expect run_command("grid.txt") == CommandResult { stdout: expected }
+  })
+}
