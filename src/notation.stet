@@ -10,7 +10,13 @@ import ./terms { is_barred }
 pub spec data Bar { line: Int, character: Int, row: Int, column: Int, direction: Direction }
 
 spec fn is_letter(character: Char) -> Bool {
-  unicode.is_letter(character) and not is_invisible(character)
+  unicode.is_letter(character) and not is_invisible(character) and not is_false_letter(character)
+}
+
+// Unicode calls these letters: the two half-width voicing marks, Arabic's stretching stroke, and
+// the Latin ligatures from ﬀ to ﬆ.
+spec fn is_false_letter(character: Char) -> Bool {
+  Int(character) is 0xff9e | 0xff9f | 0x640 | 0xfb00..=0xfb06
 }
 
 // Unicode has no property for the two hieroglyphs that are drawn as empty space.

@@ -28,19 +28,39 @@ test "a Bengali, Hindi or Yiddish letter with a dot or a point fills one square"
     == [[Square { letter, has_bar_right: true }, Square { letter: 'A' }]]
 }
 
-// Every character that Unicode calls a letter, but for the six that show nothing.
-fn visible_letters() -> List<Char> {
-  invisible = ['\u{115f}', '\u{1160}', '\u{3164}', '\u{ffa0}', '\u{13441}', '\u{13442}']
+// Unicode calls these letters, but six show nothing, and the other ten aren't one letter.
+const false_letters =
+  "\u{115f}\u{1160}\u{3164}\u{ffa0}\u{13441}\u{13442}\u{ff9e}\u{ff9f}\u{640}ﬀﬁﬂﬃﬄﬅﬆ".char_list()
+
+fn unicode_letters() -> List<Char> {
   var letters = List<Char>()
   for code in 0..=0x10ffff {
     if Char.of(u32(code)) is some(letter) and unicode.is_letter(letter) { letters.push(letter) }
   }
 
-  letters.filter(letter => not invisible.has(letter))
+  letters
 }
 
-test "every visible letter fills one square as itself, whether it's typed whole or in parts" {
-  for letter in visible_letters() {
+fn real_letters() -> List<Char> {
+  unicode_letters().filter(letter => not false_letters.has(letter))
+}
+
+test "a false letter is a stray character, in a draft too" {
+  stray = each(false_letters)
+  expect read_grid("AB\nｶ{stray}", is_draft: each(false, true)) fails Problem.unknown_character(
+    Position { line: 2, character: 2 },
+    stray,
+  )
+}
+
+// This goes by what a person sees as one character, and not by any list of false letters.
+test "nothing that clings to the letter before it gets a square, but for Thai and Lao's vowel am" {
+  clinging = unicode_letters().filter(letter => unicode.grapheme_count("A{letter}") == 1)
+  expect clinging.filter(letter => refusal("A{letter}") == "accepted") == ['\u{e33}', '\u{eb3}']
+}
+
+test "every real letter fills one square as itself, whether it's typed whole or in parts" {
+  for letter in real_letters() {
     parts = unicode.nfd("{letter}")
     grid = read_grid("{letter}|{parts}")
     expect grid.width == 2
@@ -68,18 +88,15 @@ test "a mark that makes no one letter with what's before it is refused with its 
 
 test "any two letters that differ only in case are read as the same capital" {
   expect read_grid(each("ß", "ẞ")).rows[0][0].letter == 'ẞ'
-  for code in 0..=0x10ffff {
-    letter = Char.of(u32(code)) else continue
+  for letter in real_letters() {
     folded = unicode.fold_char(letter)
-    if letter != folded and unicode.is_letter(letter) {
-      expect read_grid("{letter}") == read_grid("{folded}")
-    }
+    if letter != folded { expect read_grid("{letter}") == read_grid("{folded}") }
   }
 }
 
 // This doesn't go by folding, as the reader and the test above do.
 test "every letter but İ reads the same in lower, upper and title case" {
-  differing = visible_letters().filter(letter => {
+  differing = real_letters().filter(letter => {
     cases = [unicode.lower_char(letter), unicode.upper_char(letter), unicode.title_char(letter)]
     cases.any(other => other != letter and read_grid("{other}") != read_grid("{letter}"))
   })
@@ -169,7 +186,7 @@ test "any other mistake is refused in a draft as it is in a filled grid" {
 // Otherwise a filled grid could hide a repeated answer. The prover can't see this in Unicode's
 // tables.
 test "no letter is read as an unfilled square" {
-  for letter in visible_letters() { expect read_grid("{letter}").rows[0][0].letter != '?' }
+  for letter in real_letters() { expect read_grid("{letter}").rows[0][0].letter != '?' }
 }
 
 test "an unfilled square takes no accent" {
