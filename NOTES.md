@@ -43,6 +43,8 @@
   and several letters in one square, aren't supported, and nor is a letter with a mark if Unicode
   has no one character for the two. An invisible filler, such as U+3164, is refused, even in a
   draft, where only `?` is an unfilled square.
+- Apart from the ten characters that README.md lists, a ligature or a sign that Unicode calls a
+  letter fills one square, as ĳ, Arabic's U+FEFB and Thai's vowel U+0E33 do.
 - `.` is refused, since some formats use it for a black square and others for an unfilled one.
 - Only the first mistake that's found in a file is reported, and no audit is printed with it. In its
   position, a letter and an accent that was typed after it count as one character. A stray character

@@ -28,7 +28,11 @@ spaces and tabs, may come before the first row or after the last, but is refused
 | `A_\|` | a letter with both |
 
 A bar has to lie between two letters. Anything else, such as a `.` or a row of the wrong length, is
-refused with its line in the file. This is examples/barred.txt:
+refused with its line in the file. So are ten characters that Unicode calls letters: half-width
+katakana's voicing marks (U+FF9E, U+FF9F), Arabic's stretching stroke (U+0640), and the ligatures ﬀ
+to ﬆ (U+FB00 to U+FB06). The long-vowel marks ー and ｰ do fill a square.
+
+This is examples/barred.txt:
 
     C A T|H
     A R E A
@@ -152,7 +156,8 @@ character that should get the file refused.
 
 Stet's libraries are trusted to split lines, to do the rest of the joining, and to say what's a
 letter and what its capital is. Tests on all of Unicode check that:
-- each visible letter fills one square, whether it's typed whole or in parts
+- each letter fills one square, whether it's typed whole or in parts, except that six invisible ones
+  and the ten above are refused
 - no letter is read as `?`
 - each letter but İ reads the same in either case.
 

@@ -240,7 +240,7 @@ fn read_row(
       '_' => bars.push(BarMark { after: latest, direction: :down, position })
       '#' => squares.push(Square { letter: none })
       '?' if is_draft => squares.push(Square { letter: unfilled })
-      _ if is_visible_letter(character) => squares.push(Square { letter: capital(character) })
+      _ if is_real_letter(character) => squares.push(Square { letter: capital(character) })
       else => fail Problem.unknown_character(position, character)
     }
   }
@@ -249,11 +249,14 @@ fn read_row(
 }
 
 // Unicode counts a few invisible fillers and two hieroglyphic blanks as letters, but a square that
-// has one looks unfilled.
-fn is_visible_letter(character: Char) -> Bool {
+// has one looks unfilled. It also counts some signs that aren't one letter.
+fn is_real_letter(character: Char) -> Bool {
   unicode.is_letter(character)
     and not unicode.is_default_ignorable(character)
     and character is not '\u{13441}' | '\u{13442}'
+    and character is not '\u{ff9e}' | '\u{ff9f}'  // half-width katakana's voicing marks
+    and character != '\u{640}'                    // Arabic's stretching stroke
+    and character is not '\u{fb00}'..='\u{fb06}'  // Latin ligatures
 }
 
 // Folding comes first, since a few letters have two capitals. Unicode folds ẞ to ß, but doesn't
