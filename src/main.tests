@@ -803,3 +803,38 @@ test "a long-vowel mark fills a square" with scenarios {
     expect run_command("grid.txt") == CommandResult { stdout: expected }
   })
 }
+
+test "a repeat in Hebrew is found, whether or not it's written with a final letter" with scenarios {
+  expected = """
+    +---+---+
+    |1   2  |
+    | ש   מ |
+    +   +   +
+    |3      |
+    | מ   ה |
+    +---+---+
+
+    Across
+      1  שמ (2)
+      3  מה (2)
+
+    Down
+      1  שמ (2)
+      2  מה (2)
+
+    Symmetry: ok
+    Connection: ok
+    Duplicate answers: 2 faults
+      שמ is at 1 across (row 1, column 1) and 1 down (row 1, column 1)
+      מה is at 3 across (row 2, column 1) and 2 down (row 1, column 2)
+    Unchecked squares: ok
+
+    2 faults found.
+
+    """
+
+  mem = each('\u{5de}', '\u{5dd}')
+  with_grid("ש{mem}\nמה\n", () => {
+    expect run_command("grid.txt") == CommandResult { exit_code: 1, stdout: expected }
+  })
+}
