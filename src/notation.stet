@@ -41,8 +41,14 @@ pub spec fn squares_in(line: [Char]) -> [Char?] {
 spec fn content_of(character: Char) -> Char? {
   if character == '#' { return none }
   if character == '?' { return '?' }
-  folded = unicode.fold_char(character)
+  folded = unicode.fold_char(usual_form_of(character))
   if folded == 'ß' { 'ẞ' } else { unicode.upper_char(folded) }
+}
+
+// In Unicode, each of Hebrew's five final letters comes just before its usual form.
+spec fn usual_form_of(letter: Char) -> Char {
+  if Int(letter) is not 0x5da | 0x5dd | 0x5df | 0x5e3 | 0x5e5 { return letter }
+  Char.of(u32(Int(letter) + 1)) else letter
 }
 
 pub spec fn is_row(line: [Char]) -> Bool { squares_in(line).size > 0 }

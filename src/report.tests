@@ -115,3 +115,35 @@ test "matches the model on every way to check an entry of up to nine letters" {
     expect_agreement(beside.map(cell => [letter, cell]), styles)
   }
 }
+
+// Hebrew has 22 letters, and five of them take another form at the end of a word.
+const hebrew_letters = "אבגדהוזחטיכלמנסעפצקרשת".char_list()
+const hebrew_endings = "אבגדהוזחטיךלםןסעףץקרשת".char_list()
+
+fn report_on(text: Str, rules: Rules?, is_draft: Bool) -> Text {
+  grid = read_grid(text, is_draft)
+  render(grid, auditor.audit(grid, rules), is_draft)
+}
+
+// The model only has A and B, so each Hebrew letter takes a turn as its B.
+test "a Hebrew letter gets the same report in either form, wherever it is" (
+  height: Side,
+  width: Side,
+  cells: [Cell; 49],
+  is_final: [Bool; 49],
+  rules: Rules?,
+  is_draft: Bool,
+) {
+  picture =
+    model.picture_of(List.filled_by(height, row => copy cells[row * width..(row + 1) * width]))
+  if not picture.has_letters() { return }
+  pieces = picture.file().split('B').map(piece => "{piece}")
+  for index, letter in hebrew_letters {
+    var mixed = copy pieces[0]
+    for at, piece in pieces[1..] {
+      mixed.add("{if is_final[at] { hebrew_endings[index] } else { letter }}{piece}")
+    }
+
+    expect report_on(mixed, rules, is_draft) == report_on(pieces.join("{letter}"), rules, is_draft)
+  }
+}
