@@ -33,6 +33,7 @@
     it. Those are all the faults but repeated answers.
 13. Without `--draft`, a grid with an unfilled square never passes.
 14. A file with a blank line between two rows is never audited, even as a draft.
+15. Each of Hebrew's five final letters, unpointed, gets the same report as its usual form.
 
 ## Other rules
 - A grid may be any rectangle, but needs at least one letter. In a draft, `?` counts as a letter,
@@ -52,6 +53,8 @@
 - Answers are shown and compared in capitals, and accents count, so ÉTÉ doesn't repeat ETE. The
   capital of ß is ẞ, which fills one square. Letters that only look alike, such as Latin A and
   Cyrillic А, are different.
+- A Hebrew final letter that has a dagesh (U+FB3A, U+FB43), and the wide final mem (U+FB26), stay
+  different from their usual forms.
 - A repeated answer is one fault however often it's used, and a cut-off area is one fault however
   large it is.
 - A style's name is in lower case, and N may have a plus sign or leading zeros. An unknown style or

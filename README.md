@@ -32,6 +32,8 @@ refused with its line in the file. So are ten characters that Unicode calls lett
 katakana's voicing marks (U+FF9E, U+FF9F), Arabic's stretching stroke (U+0640), and the ligatures ﬀ
 to ﬆ (U+FB00 to U+FB06). The long-vowel marks ー and ｰ do fill a square.
 
+Hebrew's five final letters are read, shown and compared as their usual forms, so ם is מ.
+
 This is examples/barred.txt:
 
     C A T|H
@@ -145,6 +147,7 @@ as a letter.
 - In a file that's read, every line between two rows is a row.
 - Without `--draft`, a file with a `?` in it is refused, so it never passes.
 - The grid has just the letters, black squares and bars that were written, where they were written.
+  Each letter is held as its capital, and an unpointed Hebrew final letter as its usual form.
 - A refusal is for a mistake that the file has, at the line and character that it gives. If it's
   for a blank line, that's the first one between two rows.
 - Reading always ends, and never panics.
@@ -207,6 +210,7 @@ and shows them correctly, is only tested.
   included, is compared with an independent model's. That's done with and without a style on
   generated grids and drafts of up to 7 by 7 and of 21 by 21, with each style on every way to check
   an entry of up to nine letters, and without a style on every pattern of six squares.
+- That a grid's whole report is the same whichever form its Hebrew letters have.
 - The wording of refusals, the command line, and opening the file that it names.
 - Very large grids. A script runs some of a million squares, with and without a style, and a draft.
 

@@ -240,7 +240,8 @@ fn read_row(
       '_' => bars.push(BarMark { after: latest, direction: :down, position })
       '#' => squares.push(Square { letter: none })
       '?' if is_draft => squares.push(Square { letter: unfilled })
-      _ if is_real_letter(character) => squares.push(Square { letter: capital(character) })
+      _ if is_real_letter(character) =>
+        squares.push(Square { letter: capital(usual_form(character)) })
       else => fail Problem.unknown_character(position, character)
     }
   }
@@ -257,6 +258,16 @@ fn is_real_letter(character: Char) -> Bool {
     and character is not '\u{ff9e}' | '\u{ff9f}'  // half-width katakana's voicing marks
     and character != '\u{640}'                    // Arabic's stretching stroke
     and character is not '\u{fb00}'..='\u{fb06}'  // Latin ligatures
+}
+
+// A crossword makes no difference between a Hebrew final letter and its usual form.
+table usual_form(letter: Char) -> Char {
+  '\u{5da}' => '\u{5db}'  // kaf
+  '\u{5dd}' => '\u{5de}'  // mem
+  '\u{5df}' => '\u{5e0}'  // nun
+  '\u{5e3}' => '\u{5e4}'  // pe
+  '\u{5e5}' => '\u{5e6}'  // tsadi
+  else      => letter
 }
 
 // Folding comes first, since a few letters have two capitals. Unicode folds ẞ to ß, but doesn't

@@ -60,17 +60,31 @@ test "nothing that clings to the letter before it gets a square, but for Thai an
 }
 
 test "every real letter fills one square as itself, whether it's typed whole or in parts" {
+  finals = ['\u{5da}', '\u{5dd}', '\u{5df}', '\u{5e3}', '\u{5e5}']
+  usual_forms = ['\u{5db}', '\u{5de}', '\u{5e0}', '\u{5e4}', '\u{5e6}']
   for letter in real_letters() {
     parts = unicode.nfd("{letter}")
     grid = read_grid("{letter}|{parts}")
     expect grid.width == 2
     expect grid.rows[0][0].letter == grid.rows[0][1].letter
 
-    // Only its case may change.
+    // Only its case may change, unless it's a Hebrew final letter.
     held = grid.rows[0][0].letter else panic("a letter was read as a black square")
-    expect unicode.nfd(unicode.upper("{held}")) == unicode.nfd(unicode.upper("{letter}"))
-      or unicode.equals_no_case("{held}", "{letter}")
+    if finals.find(letter) is some(index) {
+      expect held == usual_forms[index]
+    } else {
+      expect unicode.nfd(unicode.upper("{held}")) == unicode.nfd(unicode.upper("{letter}"))
+        or unicode.equals_no_case("{held}", "{letter}")
+    }
   }
+}
+
+test "a Hebrew final letter with a dagesh isn't read as its usual form" {
+  expect read_grid("\u{5da}\u{5bc}\u{5e3}\u{5bc}").rows
+    == [[Square { letter: '\u{fb3a}' }, Square { letter: '\u{fb43}' }]]
+
+  // Unicode has one character for a mem with a dagesh, but none for a final mem with one.
+  expect read_grid("\u{5dd}\u{5bc}") fails :unknown_character(_, '\u{5bc}')
 }
 
 test "a letter's marks may come in either order" {
