@@ -838,3 +838,13 @@ test "a repeat in Hebrew is found, whether or not it's written with a final lett
     expect run_command("grid.txt") == CommandResult { exit_code: 1, stdout: expected }
   })
 }
+
+test "a stray character isn't skipped, even if the rest would be a sound grid" with scenarios {
+  with_grid("A*B\nCD\n", () => {
+    expect run_command("grid.txt") == CommandResult {
+      exit_code: 2,
+      stderr: "crossword-audit: line 1, character 2: expected a letter, # for a black square, "
+        + "or | or _ for a bar, but found '*'\n",
+    }
+  })
+}

@@ -164,6 +164,19 @@ test "an unfilled square or a stray character is refused with its position" {
       + "but found {shown}"
 }
 
+// The stray comes first, last, between two letters, or after a letter that has just been rejoined.
+test "every stray character in Unicode is refused by its name and position" {
+  set_time_limit(120s)
+  (before, after) = each(("", "B"), ("中", ""), ("中", "B"), ("\u{915}\u{93c}", "B"))
+  position = Position { line: 2, character: if before.is_empty() { 1 } else { 2 } }
+  for code in 0..=0x10ffff {
+    stray = Char.of(u32(code)) else continue
+    if unicode.is_letter(stray) or stray is '#' | '|' | '_' | ' ' | '\t' | '\n' { continue }
+    name = unicode.nfc("{stray}").char_list()[0]
+    expect read_grid("CD\n{before}{stray}{after}") fails Problem.unknown_character(position, name)
+  }
+}
+
 test "an invisible filler doesn't fill a square, though Unicode calls it a letter" {
   (filler, shown) =
     each(("\u{115f}", "115F"), ("\u{1160}", "1160"), ("\u{3164}", "3164"), ("\u{ffa0}", "FFA0"))
