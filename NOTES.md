@@ -34,6 +34,7 @@
 13. Without `--draft`, a grid with an unfilled square never passes.
 14. A file with a blank line between two rows is never audited, even as a draft.
 15. Each of Hebrew's five final letters, unpointed, gets the same report as its usual form.
+16. A file with a stray character anywhere in it is never audited.
 
 ## Other rules
 - A grid may be any rectangle, but needs at least one letter. In a draft, `?` counts as a letter,

@@ -153,14 +153,17 @@ as a letter.
 - Reading always ends, and never panics.
 
 These rules start from the file's lines after each letter has been joined to its accents or marks.
-The tool does some of that joining itself, and is proved to leave a line alone if all its characters
-are allowed. For any other line, it's only tested that nothing is lost or changed, such as a stray
-character that should get the file refused.
+The tool does some of that joining itself. It's proved to lose, add, change or move no character of
+any line, except that it may put a letter in place of the characters that Unicode says spell it. So
+a stray character, or a mark that makes no letter with what's before it, always gets the file
+refused. It's also proved to leave a line alone if all its characters are allowed. That it joins
+every letter that it should is only tested.
 
 Stet's libraries are trusted to split lines, to do the rest of the joining, and to say what's a
 letter and what its capital is. Tests on all of Unicode check that:
 - each letter fills one square, whether it's typed whole or in parts, except that six invisible ones
   and the ten above are refused
+- each character that's neither a letter nor part of the notation is refused, at its position
 - no letter is read as `?`
 - each letter but İ reads the same in either case.
 

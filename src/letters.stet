@@ -1,21 +1,32 @@
 // Puts together the letters that Unicode's normalization leaves in parts.
 import unicode
-import ./notation { is_allowed }
+import ./notation { is_allowed, is_joined_from, spells }
 
 // NFC makes one character of most letters and their accents, but it takes a few apart, such as
 // Bengali's U+09DC. This gives each of those letters by the text that it becomes.
-const letters_by_parts = find_split_letters()
+type SplitLetters { by_parts: Map<Text, Char> }
+  claim every parts, letter in @by_parts {
+    unicode.is_letter(letter) and parts == unicode.nfc_spec("{letter}")
+  }
 
-fn find_split_letters() -> Map<Text, Char> {
-  var found = Map<Text, Char>()
+const split_letters = find_split_letters()
+
+fn find_split_letters() -> SplitLetters {
+  var by_parts = Map<Text, Char>()
   for code in 0..=0x10ffff {
     letter = Char.of(u32(code)) else continue
     if not unicode.is_letter(letter) { continue }
     parts = unicode.nfc("{letter}")
-    if parts.char_count() > 1 { found[parts] = letter }
+    if parts.char_count() > 1 { by_parts[parts] = letter }
   }
 
-  found
+  SplitLetters { by_parts }
+}
+
+fn SplitLetters.spelled_by(self, base: Char, mark: Char) -> Char? {
+  claim if result is some(letter) { spells(base, mark, letter) }
+
+  @by_parts.get(unicode.nfc("{base}{mark}"))
 }
 
 // Returns the characters of a line that's in NFC, with each such letter as one.
@@ -23,12 +34,22 @@ pub fn rejoin(line: [Char]) -> List<Char> {
   // A line that could be read as it stands is left alone, so it loses no square or bar.
   claim if line.all(character => is_allowed(character, is_draft: true)) { result == line }
 
+  // In any line, no character is lost, added, changed or moved, except by joining a letter's parts.
+  claim is_joined_from(result, line)
+
   var joined = List<Char>()
-  for character in line {
+  for index, character in line {
+    invariant is_joined_from(joined, line[..index])
+
     if may_be_mark(character)
         and joined.last() is some(last)
-        and letters_by_parts.get(unicode.nfc("{last}{character}")) is some(letter) {
+        and split_letters.spelled_by(last, character) is some(letter) {
+      spec before = joined
+      prove spells(last, character, letter)
       joined[joined.size - 1] = letter
+      prove joined[..joined.size - 1] + [last] == before
+      prove line[..index + 1][..index] == line[..index]
+      proof joining_step(joined, line[..index + 1], last)
     } else {
       joined.push(character)
     }
@@ -38,3 +59,10 @@ pub fn rejoin(line: [Char]) -> List<Char> {
 }
 
 fn may_be_mark(character: Char) -> Bool { character > '~' and not unicode.is_letter(character) }
+
+proof fn joining_step(joined: [Char], line: [Char], base: Char) {
+  require joined.size > 0, line.size > 0
+  require spells(base, line[line.size - 1], joined[joined.size - 1])
+  require is_joined_from(joined[..joined.size - 1] + [base], line[..line.size - 1])
+  claim is_joined_from(joined, line)
+}

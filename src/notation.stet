@@ -30,6 +30,38 @@ pub spec fn is_allowed(character: Char, is_draft: Bool) -> Bool {
     or (is_draft and character == '?')
 }
 
+// Whether Unicode takes these two characters, in this order, to be the same text as this letter.
+pub spec fn spells(base: Char, mark: Char, letter: Char) -> Bool {
+  unicode.is_letter(letter) and unicode.nfc_spec("{base}{mark}") == unicode.nfc_spec("{letter}")
+}
+
+// Whether a character is stray wherever it is. A mark can also be stray after the wrong letter.
+pub spec fn is_always_stray(character: Char, is_draft: Bool) -> Bool {
+  not is_allowed(character, is_draft) and not is_part_of_a_letter(character)
+}
+
+spec fn is_part_of_a_letter(part: Char) -> Bool {
+  any other: Char {
+    any letter: Char { spells(part, other, letter) or spells(other, part, letter) }
+  }
+}
+
+// Whether `joined` is just the characters of `line`, in order, except that a letter may stand for
+// the ones that spell it.
+pub spec fn is_joined_from(joined: [Char], line: [Char]) -> Bool {
+  decreases line.size
+  claim if result {
+    every character in line { joined.has(character) or is_part_of_a_letter(character) }
+  }
+
+  typed = line.last() else return joined.size == 0
+  last = joined.last() else return false
+  (earlier, before) = (joined[..joined.size - 1], line[..line.size - 1])
+  (last == typed and is_joined_from(earlier, before)) or any base: Char {
+    spells(base, typed, last) and is_joined_from(earlier + [base], before)
+  }
+}
+
 // Returns a capital for each letter on a line, ? for each unfilled square, and none for each black
 // square.
 pub spec fn squares_in(line: [Char]) -> [Char?] {

@@ -4,8 +4,9 @@ import ./grid { Direction, Grid, Place, Square, unfilled }
 import ./letters { rejoin }
 import ./notation {
   Bar, are_well_placed, bars_in, bars_in_line, has_bad_encoding, has_bar_mistake, has_just,
-  has_mistake, has_row, has_unbroken_rows, is_allowed, is_blank, is_rectangle, is_repeat, is_row,
-  is_valid, letters_of, lies_between_letters, rows_in, squares_in, valid_rows_are_unbroken,
+  has_mistake, has_row, has_unbroken_rows, is_allowed, is_always_stray, is_blank, is_rectangle,
+  is_repeat, is_row, is_valid, letters_of, lies_between_letters, rows_in, squares_in,
+  valid_rows_are_unbroken,
 }
 import ./terms { has_bars_only_between_letters }
 
@@ -64,6 +65,13 @@ pub fn read_grid(input: [u8], is_draft: Bool = false) -> Grid {
   }
 
   claim if succeeds { has_bars_only_between_letters(result) }
+
+  // A file with a stray character is never read. This looks at its text before the rejoining.
+  claim if succeeds and input.utf8() is some(text) {
+    every line in unicode.nfc(text).lines() {
+      every character in line.chars { not is_always_stray(character, is_draft) }
+    }
+  }
 
   // No row goes missing, and two grids aren't run together: each line between two rows is a row.
   claim if succeeds and decode(input) returns lines { has_unbroken_rows(lines) }
