@@ -702,12 +702,19 @@ test "an unfilled square is refused without --draft, and the message names it" w
   })
 }
 
-test "a . is refused in a draft too" with scenarios {
+test "a . is refused in a draft too, and the message says how to write an unfilled square"
+    with scenarios {
   with_grid("CAB\nO?E\nW.D\n", () => {
     expect run_command("--draft grid.txt") == CommandResult {
       exit_code: 2,
-      stderr: "crossword-audit: line 3, character 2: expected a letter, # for a black square, "
-        + "or | or _ for a bar, but found '.'\n",
+      stderr: "crossword-audit: line 3, character 2: expected a letter, ? for an unfilled square, "
+        + "# for a black square, or | or _ for a bar, but found '.'\n",
+    }
+
+    expect run_command("--draft -", input: "C.T\n") == CommandResult {
+      exit_code: 2,
+      stderr: "crossword-audit: line 1, character 2: expected a letter, ? for an unfilled square, "
+        + "# for a black square, or | or _ for a bar, but found '.'\n",
     }
   })
 }
