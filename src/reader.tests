@@ -210,6 +210,19 @@ test "any other mistake is refused in a draft as it is in a filled grid" {
   expect read_grid(draft, is_draft: true) fails _
 }
 
+test "a stray character's refusal offers just the signs that could be written instead" {
+  is_draft = each(false, true)
+  (offer, _) = refusal("A{each(".", "é\u{301}", "ﬁ")}", is_draft).cut_text(", but found")
+  for byte in u8('!')..='~' {
+    if byte.is_letter() { continue }
+    sign = Char(byte)
+
+    // A sign is either a square, or a bar after one.
+    is_read = ["A{sign}\nCD", "A{sign}B\nCD"].any(input => refusal(input, is_draft) == "accepted")
+    expect (sign, offer.contains(" {sign} ")) == (sign, is_read)
+  }
+}
+
 // Otherwise a filled grid could hide a repeated answer. The prover can't see this in Unicode's
 // tables.
 test "no letter is read as an unfilled square" {
