@@ -134,7 +134,8 @@ letter, and it's shown wherever its letter would be, as in `1  C?T (3)`. This is
 - A draft has the same numbers, and the same faults of pattern, as any grid filled in from it.
 - **Duplicate answers** is the one section whose faults depend on the letters. An entry with a `?`
   repeats nothing, but an answer that's completely filled in twice is a fault even in a draft.
-- Without `--draft`, a `?` is refused. A `.` is refused either way.
+- Without `--draft`, a `?` is refused. A `.` is refused either way. With `--draft`, the message
+  for a stray character says that `?` is an unfilled square.
 
 ## What's proved and what's tested
 The proofs are about runs that finish. src/notation.stet says what a file means, src/terms.stet

@@ -100,7 +100,7 @@ fn print_audit(input: [u8], rules: Rules?, is_draft: Bool) -> u8 {
   }
 
   grid = reader.read_grid(input, is_draft) catch problem {
-    return report_error(exit_bad_input, problem.message())
+    return report_error(exit_bad_input, problem.message(is_draft))
   }
 
   findings = audit.audit(grid, rules)

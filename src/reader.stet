@@ -29,13 +29,14 @@ Position is Shown {
   fn text(self) -> Text { "line {@line}, character {@character}" }
 }
 
-pub fn Problem.message(self) -> Text {
+pub fn Problem.message(self, is_draft: Bool) -> Text {
   match self {
     :no_letters => "the grid has no letters"
     :not_utf8(line) => "line {line}: the text isn't UTF-8"
     :unknown_character(position, found) => {
+      draft_sign = if is_draft { "? for an unfilled square, " } else { "" }
       hint = if found == unfilled { " (an unfilled square needs --draft)" } else { "" }
-      "{position}: expected a letter, # for a black square, or | or _ for a bar, "
+      "{position}: expected a letter, {draft_sign}# for a black square, or | or _ for a bar, "
         + "but found {describe(found)}{hint}"
     }
     :blank_line(line) => "line {line}: a blank line can't lie between two rows"

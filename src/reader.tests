@@ -1,7 +1,7 @@
 import tasks
 
 fn refusal(input: [u8], is_draft: Bool = false) -> Text {
-  _ = read_grid(input, is_draft) catch problem { return problem.message() }
+  _ = read_grid(input, is_draft) catch problem { return problem.message(is_draft) }
   "accepted"
 }
 
@@ -204,9 +204,10 @@ test "a draft may have no filled square or no unfilled one, but needs a white on
   expect refusal(each("", "##"), is_draft: true) == "the grid has no letters"
 }
 
-test "any other mistake is refused in a draft as it is in a filled grid" {
+test "any other mistake is refused in a draft as in a filled grid, but with ? on offer" {
   draft = each("?.", "?\u{3164}", "?\u{ff1f}", "??\n?", "?|", "?|#", "#_\n?", "?||?")
   expect refusal(draft, is_draft: true) == refusal(draft.replace("?", "A"))
+    .replace("a letter, ", "a letter, ? for an unfilled square, ")
   expect read_grid(draft, is_draft: true) fails _
 }
 
