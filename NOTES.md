@@ -1,12 +1,7 @@
 # Notes
 
 ## Open questions about the spec
-- **Should a draft be let off a repeated answer that's already filled in?** The ticket for `--draft`
-  says that what's written in a draft's white squares makes no difference to its faults or its exit
-  code. Rule 5 says that every repeated answer is reported, and the ticket doesn't name that rule.
-  They clash only when two entries of a draft are completely filled and the same, as in `CAT#CAT`.
-  There rule 5 is kept: the repeat is a fault, and the exit code is 1. To let it pass, rule 5 needs
-  an exception for drafts.
+None.
 
 ## Rules that must always hold
 1. Every word of two or more letters is listed once, whole, and never runs through a black square or
@@ -52,8 +47,7 @@
   position, a letter and an accent that was typed after it count as one character. A stray character
   is named in Unicode's normal form (NFC), so a Greek question mark is called a semicolon.
 - Answers are shown and compared in capitals, and accents count, so ÉTÉ doesn't repeat ETE. The
-  capital of ß is ẞ, which fills one square. Letters that only look alike, such as Latin A and
-  Cyrillic А, are different.
+  capital of ß is ẞ, which fills one square.
 - A Hebrew final letter that has a dagesh (U+FB3A, U+FB43), and the wide final mem (U+FB26), stay
   different from their usual forms.
 - A repeated answer is one fault however often it's used, and a cut-off area is one fault however

@@ -73,6 +73,13 @@ This is examples/barred.txt:
 
     2 faults found.
 
+### Limits
+- A space is never a square, so a column of spaces isn't seen.
+- Look-alikes from different alphabets, such as Latin A and Cyrillic А, are different letters, with
+  no warning. A real letter that resembles the notation, such as ʔ, fills a square.
+- A letter with no one-character capital, such as ΐ, is shown as typed, and its capital in parts is
+  refused.
+
 ## House styles
 A letter is checked when it's in both an across and a down entry, even one that's too short. Without
 a style, every unchecked letter is a fault. `--style NAME` audits any grid by one of these instead:

@@ -122,6 +122,13 @@ test "Turkish's two i's are told apart only in capitals" {
   expect read_grid("ıiIİ").rows[0].filter_map(square => square.letter) == ['I', 'I', 'I', 'İ']
 }
 
+test "the limits that README.md gives hold" {
+  expect read_grid("C T\nO E") == read_grid("CT\nOE")
+  expect read_grid("A\u{410}ʔ\u{390}").rows[0].filter_map(square => square.letter)
+    == ['A', '\u{410}', 'ʔ', '\u{390}']
+  expect read_grid(unicode.upper("\u{390}")) fails :unknown_character(_, '\u{301}')
+}
+
 test "a file with no letters is refused" {
   expect refusal(each("", " \n\n", "##\n##")) == "the grid has no letters"
 }
