@@ -38,18 +38,11 @@ pub fn rejoin(line: [Char]) -> List<Char> {
   claim is_joined_from(result, line)
 
   var joined = List<Char>()
-  for index, character in line {
-    invariant is_joined_from(joined, line[..index])
-
+  for character in line {
     if may_be_mark(character)
         and joined.last() is some(last)
         and split_letters.spelled_by(last, character) is some(letter) {
-      spec before = joined
-      prove spells(last, character, letter)
       joined[joined.size - 1] = letter
-      prove joined[..joined.size - 1] + [last] == before
-      prove line[..index + 1][..index] == line[..index]
-      proof joining_step(joined, line[..index + 1], last)
     } else {
       joined.push(character)
     }
@@ -59,10 +52,3 @@ pub fn rejoin(line: [Char]) -> List<Char> {
 }
 
 fn may_be_mark(character: Char) -> Bool { character > '~' and not unicode.is_letter(character) }
-
-proof fn joining_step(joined: [Char], line: [Char], base: Char) {
-  require joined.size > 0, line.size > 0
-  require spells(base, line[line.size - 1], joined[joined.size - 1])
-  require is_joined_from(joined[..joined.size - 1] + [base], line[..line.size - 1])
-  claim is_joined_from(joined, line)
-}

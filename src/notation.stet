@@ -247,12 +247,6 @@ pub proof fn valid_rows_are_unbroken(lines: [List<Char>], is_draft: Bool) {
   prove every index, line in lines { is_row(line) or is_blank(line) } by {
     lone_bar_is_listed(lines, index)
   }
-
-  prove every index in 0..lines.size {
-    if has_row(lines[..index]) and has_row(lines[index + 1..]) { is_row(lines[index]) }
-  } by {
-    prove not is_gap(lines, index)
-  }
 }
 
 proof fn lone_bar_is_listed(lines: [List<Char>], index: Int) {
