@@ -155,7 +155,7 @@ as a letter.
 - In a file that's read, every line between two rows is a row.
 - Without `--draft`, a file with a `?` in it is refused, so it never passes.
 - The grid has just the letters, black squares and bars that were written, where they were written.
-  Each letter is held as its capital, and an unpointed Hebrew final letter as its usual form.
+  A letter is held as its capital, if it has one, and an unpointed Hebrew final as its usual form.
 - A refusal is for a mistake that the file has, at the line and character that it gives. If it's
   for a blank line, that's the first one between two rows.
 - Reading always ends, and never panics.
@@ -171,7 +171,7 @@ Stet's libraries are trusted to split lines, to do the rest of the joining, and 
 letter and what its capital is. Tests on all of Unicode check that:
 - each letter fills one square, whether it's typed whole or in parts, except that six invisible ones
   and the ten above are refused
-- each character that's neither a letter nor part of the notation is refused, at its position
+- anything but a letter, its marks or the notation is refused, at its position
 - no letter is read as `?`
 - each letter but İ reads the same in either case.
 
