@@ -79,6 +79,10 @@ This is examples/barred.txt:
   no warning. A real letter that resembles the notation, such as ʔ, fills a square.
 - A letter with no one-character capital, such as ΐ, is shown as typed, and its capital in parts is
   refused.
+- Apart from the ten characters above, a ligature or a sign that Unicode calls a letter fills one
+  square, as ĳ, Arabic's U+FEFB and Thai's vowel U+0E33 do.
+- A Hebrew final letter that has a dagesh (U+FB3A, U+FB43), and the wide final mem (U+FB26), differ
+  from their usual forms, so a repeat that uses one is missed.
 
 ## House styles
 A letter is checked when it's in both an across and a down entry, even one that's too short. Without

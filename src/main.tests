@@ -719,7 +719,7 @@ test "a . is refused in a draft too, and the message says how to write an unfill
   })
 }
 
-// This is rule 5 of NOTES.md.
+// No way of filling the other squares could mend it.
 test "a repeated answer that's filled in is still a fault in a draft" with scenarios {
   with_grid("TO\nO?\n", () => {
     outcome = run_command("--draft grid.txt")
