@@ -1,9 +1,7 @@
 // These tests run the real main on a simulated machine.
-import server/scenarios { CommandResult, run_command, start_command }
-
-fn with_grid(text: Str, scene: fn()) {
-  scenarios.run(main, autostart: false, files: [("grid.txt", text)], scene)
-}
+import server/scenarios { start_command }
+import ./end_to_end/steps { expect_faults, expect_refusal, expect_report, run_on, with_file }
+import ./refusal_texts { stray_message }
 
 test "reads a file or standard input" with scenarios {
   expected = """
@@ -33,23 +31,12 @@ test "reads a file or standard input" with scenarios {
 
     """
 
-  with_grid("CAT\nARE\n", () => {
-    expect run_command("grid.txt") == CommandResult { stdout: expected }
-    expect run_command("-", input: "CAT\nARE\n") == run_command("grid.txt")
-  })
-}
-
-// Expects the grid to fail its audit, with these whole lines in the report.
-fn expect_faults(grid: Str, lines: Str) {
-  with_grid(grid, () => {
-    outcome = run_command("grid.txt")
-    expect (outcome.exit_code, outcome.stderr) == (1, "")
-    expect outcome.stdout.contains("\n{lines}\n")
-  })
+  expect_report(each("grid.txt", "-"), "CAT\nARE\n", exit_code: 0, expected)
 }
 
 test "broken symmetry is reported with both ends of the half turn" with scenarios {
   expect_faults(
+    "grid.txt",
     "# A B C\nD E_F G\nH I|J K\nL M N O",
     """
       Symmetry: 3 faults
@@ -62,6 +49,7 @@ test "broken symmetry is reported with both ends of the half turn" with scenario
 
 test "a cut-off area is reported with all its squares" with scenarios {
   expect_faults(
+    "grid.txt",
     "A # B # C D\nE F G|H I J\n# # # K L M\nN # O P Q R",
     """
       Connection: 2 faults
@@ -73,6 +61,7 @@ test "a cut-off area is reported with all its squares" with scenarios {
 
 test "a repeated answer is reported with each of its entries" with scenarios {
   expect_faults(
+    "grid.txt",
     "TO\nON",
     """
       Duplicate answers: 2 faults
@@ -84,6 +73,7 @@ test "a repeated answer is reported with each of its entries" with scenarios {
 
 test "an unchecked square is reported with the word that it lacks" with scenarios {
   expect_faults(
+    "grid.txt",
     "A_B C\nD E|F_\n# # G",
     """
       Unchecked squares: 4 faults
@@ -96,20 +86,13 @@ test "an unchecked square is reported with the word that it lacks" with scenario
 }
 
 test "input that can't be read exits with 2, and prints no report" with scenarios {
-  with_grid("CAT\nAR\n", () => {
-    expect run_command("grid.txt") == CommandResult {
-      exit_code: 2,
-      stderr: "crossword-audit: line 2: this row has 2 squares, but the first has 3\n",
-    }
-
-    expect run_command("x")
-      == CommandResult { exit_code: 2, stderr: "crossword-audit: \"x\": no such file or folder\n" }
-    expect run_command("").exit_code == 2
-  })
+  expect_refusal("grid.txt", "CAT\nAR\n", "line 2: this row has 2 squares, but the first has 3")
+  expect_refusal("x", "CAT\nAR\n", `"x": no such file or folder`)
+  expect run_on("", "CAT\nAR\n").exit_code == 2
 }
 
 test "a reader that goes away ends the tool with 141" with scenarios {
-  with_grid("CAT\nARE\n", () => {
+  with_file("CAT\nARE\n", () => {
     process = start_command("grid.txt")
     process.close_output()
     expect process.wait_for_exit(1m) == 141
@@ -158,22 +141,20 @@ test "the american style keeps unchecked squares as faults, and adds short entri
 
     """
 
-  with_grid("C A T|H\nA R E A\nB E A T\n", () => {
-    expect run_command("--min-length 4 --style american grid.txt")
-      == CommandResult { exit_code: 1, stdout: expected }
-  })
+  expect_report(
+    "--min-length 4 --style american grid.txt",
+    "C A T|H\nA R E A\nB E A T\n",
+    exit_code: 1,
+    expected,
+  )
 }
 
-// Expects the options to be refused, with this message and no report.
-fn expect_refusal(options: Str, message: Str) {
-  with_grid("CAT\nORE\nWEN\n", () => {
-    expect run_command("{options} grid.txt")
-      == CommandResult { exit_code: 2, stderr: "crossword-audit: {message} (see --help)\n" }
-  })
+fn expect_bad_options(options: Str, message: Str) {
+  expect_refusal("{options} grid.txt", "CAT\nORE\nWEN\n", "{message} (see --help)")
 }
 
 test "an unknown style is refused" with scenarios {
-  expect_refusal(
+  expect_bad_options(
     each("--style french", "--style American", "--style=", "--style french --style american"),
     "--style has to be one of american, british, barred",
   )
@@ -190,16 +171,16 @@ test "a bad shortest length is refused" with scenarios {
     ("99999999999999999999", "is out of range"),
   )
 
-  expect_refusal("--style american --min-length {length}", "--min-length {problem}")
+  expect_bad_options("--style american --min-length {length}", "--min-length {problem}")
 }
 
 test "the other options are refused without a style" with scenarios {
-  expect_refusal("--min-length 3", "--min-length needs --style")
-  expect_refusal("--round-up", "--round-up needs --style")
+  expect_bad_options("--min-length 3", "--min-length needs --style")
+  expect_bad_options("--round-up", "--round-up needs --style")
 }
 
 test "--round-up is refused with the american style" with scenarios {
-  expect_refusal(
+  expect_bad_options(
     each("--style american --round-up", "--round-up --style british --style american"),
     "--round-up doesn't apply to --style american, which allows no unchecked letters",
   )
@@ -207,12 +188,11 @@ test "--round-up is refused with the american style" with scenarios {
 
 test "--min-length can lower the shortest entry or raise it, and the last one counts"
     with scenarios {
-  with_grid("CAT\nARE\n", () => {
-    expect run_command("--style american grid.txt").stdout.ends_with("\n3 faults found.\n")
-    expect run_command("--style american --min-length 99 grid.txt --min-length 2").exit_code == 0
-    expect run_command("grid.txt --style american --min-length 99").stdout
-      .ends_with("  3 down TE (row 1, column 3) has 2 letters, and needs 99\n\n5 faults found.\n")
-  })
+  grid = "CAT\nARE\n"
+  expect run_on("--style american grid.txt", grid).stdout.ends_with("\n3 faults found.\n")
+  expect run_on("--style american --min-length 99 grid.txt --min-length 2", grid).exit_code == 0
+  expect run_on("grid.txt --style american --min-length 99", grid).stdout
+    .ends_with("  3 down TE (row 1, column 3) has 2 letters, and needs 99\n\n5 faults found.\n")
 }
 
 test "a sound british grid passes" with scenarios {
@@ -256,9 +236,12 @@ test "a sound british grid passes" with scenarios {
 
     """
 
-  with_grid("CRANE\nH#L#A\nALOFT\nI#N#E\nROGAN\n", () => {
-    expect run_command("--style british grid.txt") == CommandResult { stdout: expected }
-  })
+  expect_report(
+    "--style british grid.txt",
+    "CRANE\nH#L#A\nALOFT\nI#N#E\nROGAN\n",
+    exit_code: 0,
+    expected,
+  )
 }
 
 test "a badly checked entry is one fault, with all its reasons" with scenarios {
@@ -302,10 +285,12 @@ test "a badly checked entry is one fault, with all its reasons" with scenarios {
 
     """
 
-  with_grid("STAR\nT##O\nA##B\nM##I\nPAIN\n", () => {
-    expect run_command("--style british grid.txt")
-      == CommandResult { exit_code: 1, stdout: expected }
-  })
+  expect_report(
+    "--style british grid.txt",
+    "STAR\nT##O\nA##B\nM##I\nPAIN\n",
+    exit_code: 1,
+    expected,
+  )
 }
 
 test "a short entry still checks the letters that it crosses" with scenarios {
@@ -342,10 +327,7 @@ test "a short entry still checks the letters that it crosses" with scenarios {
 
     """
 
-  with_grid("COLD##\n##OOZE\n", () => {
-    expect run_command("grid.txt --style british")
-      == CommandResult { exit_code: 1, stdout: expected }
-  })
+  expect_report("grid.txt --style british", "COLD##\n##OOZE\n", exit_code: 1, expected)
 }
 
 test "a letter in no entry is still a fault in the british style" with scenarios {
@@ -376,10 +358,7 @@ test "a letter in no entry is still a fault in the british style" with scenarios
 
     """
 
-  with_grid("", () => {
-    expect run_command("--style british -", input: "C A T|S\n")
-      == CommandResult { exit_code: 1, stdout: expected }
-  })
+  expect_report("--style british -", "C A T|S\n", exit_code: 1, expected)
 }
 
 test "the barred style forbids two unchecked in a row" with scenarios {
@@ -425,10 +404,12 @@ test "the barred style forbids two unchecked in a row" with scenarios {
 
     """
 
-  with_grid("B A S_ K_ E T\nO R A_ N_ G E\nB E A  C  O N\n", () => {
-    expect run_command("--style barred grid.txt")
-      == CommandResult { exit_code: 1, stdout: expected }
-  })
+  expect_report(
+    "--style barred grid.txt",
+    "B A S_ K_ E T\nO R A_ N_ G E\nB E A  C  O N\n",
+    exit_code: 1,
+    expected,
+  )
 }
 
 test "--round-up lets an entry of five have three unchecked" with scenarios {
@@ -470,10 +451,12 @@ test "--round-up lets an entry of five have three unchecked" with scenarios {
 
     """
 
-  with_grid("", () => {
-    expect run_command("--style british --round-up -", input: "#S#T#\nSPORT\n#A#A#\nCROWD\n#E#L#\n")
-      == CommandResult { stdout: expected }
-  })
+  expect_report(
+    "--style british --round-up -",
+    "#S#T#\nSPORT\n#A#A#\nCROWD\n#E#L#\n",
+    exit_code: 0,
+    expected,
+  )
 }
 
 test "a draft's unfilled squares are numbered, listed and counted" with scenarios {
@@ -509,9 +492,7 @@ test "a draft's unfilled squares are numbered, listed and counted" with scenario
 
     """
 
-  with_grid("c?t\n???\n???\n", () => {
-    expect run_command("--draft grid.txt") == CommandResult { stdout: expected }
-  })
+  expect_report("--draft grid.txt", "c?t\n???\n???\n", exit_code: 0, expected)
 }
 
 test "a draft's bars are audited before any square is filled" with scenarios {
@@ -550,10 +531,7 @@ test "a draft's bars are audited before any square is filled" with scenarios {
 
     """
 
-  with_grid("", () => {
-    expect run_command("- --draft", input: "? ? ?|?\n? ? ? ?\n? ? ? ?\n")
-      == CommandResult { exit_code: 1, stdout: expected }
-  })
+  expect_report("- --draft", "? ? ?|?\n? ? ? ?\n? ? ? ?\n", exit_code: 1, expected)
 }
 
 test "a style judges a draft's checking" with scenarios {
@@ -600,10 +578,12 @@ test "a style judges a draft's checking" with scenarios {
 
     """
 
-  with_grid("S????\n?###?\n?###?\n?###?\n????N\n", () => {
-    expect run_command("--style british --draft grid.txt")
-      == CommandResult { exit_code: 1, stdout: expected }
-  })
+  expect_report(
+    "--style british --draft grid.txt",
+    "S????\n?###?\n?###?\n?###?\n????N\n",
+    exit_code: 1,
+    expected,
+  )
 }
 
 test "a draft with one unfilled square has every fault of its pattern" with scenarios {
@@ -647,10 +627,7 @@ test "a draft with one unfilled square has every fault of its pattern" with scen
 
     """
 
-  with_grid("GO#\nA?#\n##X\n", () => {
-    expect run_command("--draft --style american grid.txt")
-      == CommandResult { exit_code: 1, stdout: expected }
-  })
+  expect_report("--draft --style american grid.txt", "GO#\nA?#\n##X\n", exit_code: 1, expected)
 }
 
 test "a draft may have no unfilled square" with scenarios {
@@ -686,57 +663,41 @@ test "a draft may have no unfilled square" with scenarios {
 
     """
 
-  with_grid("CAB\nORE\nWED\n", () => {
-    expect run_command("--draft grid.txt") == CommandResult { stdout: expected }
-  })
+  expect_report("--draft grid.txt", "CAB\nORE\nWED\n", exit_code: 0, expected)
 }
 
 test "an unfilled square is refused without --draft, and the message names it" with scenarios {
   options = each("", "--style american ", "--style british --round-up ")
-  with_grid("CAB\nO?E\nWED\n", () => {
-    expect run_command("{options}grid.txt") == CommandResult {
-      exit_code: 2,
-      stderr: "crossword-audit: line 2, character 2: expected a letter, # for a black square, "
-        + "or | or _ for a bar, but found '?' (an unfilled square needs --draft)\n",
-    }
-  })
+  message = stray_message("line 2, character 2", "'?' (an unfilled square needs --draft)")
+  expect_refusal("{options}grid.txt", "CAB\nO?E\nWED\n", message)
 }
 
 test "a . is refused in a draft too, and the message says how to write an unfilled square"
     with scenarios {
-  with_grid("CAB\nO?E\nW.D\n", () => {
-    expect run_command("--draft grid.txt") == CommandResult {
-      exit_code: 2,
-      stderr: "crossword-audit: line 3, character 2: expected a letter, ? for an unfilled square, "
-        + "# for a black square, or | or _ for a bar, but found '.'\n",
-    }
+  (arguments, grid, position) = each(
+    ("--draft grid.txt", "CAB\nO?E\nW.D\n", "line 3, character 2"),
+    ("--draft -", "C.T\n", "line 1, character 2"),
+  )
 
-    expect run_command("--draft -", input: "C.T\n") == CommandResult {
-      exit_code: 2,
-      stderr: "crossword-audit: line 1, character 2: expected a letter, ? for an unfilled square, "
-        + "# for a black square, or | or _ for a bar, but found '.'\n",
-    }
-  })
+  expect_refusal(arguments, grid, stray_message(position, "'.'", is_draft: true))
 }
 
 // No way of filling the other squares could mend it.
 test "a repeated answer that's filled in is still a fault in a draft" with scenarios {
-  with_grid("TO\nO?\n", () => {
-    outcome = run_command("--draft grid.txt")
-    expect (outcome.exit_code, outcome.stderr) == (1, "")
-    expect outcome.stdout.ends_with("""
+  outcome = run_on("--draft grid.txt", "TO\nO?\n")
+  expect (outcome.exit_code, outcome.stderr) == (1, "")
+  expect outcome.stdout.ends_with("""
 
-      Draft: 1 unfilled square
-      Symmetry: ok
-      Connection: ok
-      Duplicate answers: 1 fault
-        TO is at 1 across (row 1, column 1) and 1 down (row 1, column 1)
-      Unchecked squares: ok
+    Draft: 1 unfilled square
+    Symmetry: ok
+    Connection: ok
+    Duplicate answers: 1 fault
+      TO is at 1 across (row 1, column 1) and 1 down (row 1, column 1)
+    Unchecked squares: ok
 
-      1 fault found.
+    1 fault found.
 
-      """)
-  })
+    """)
 }
 
 test "a blank line between two rows is refused, and the first one is named" with scenarios {
@@ -747,19 +708,12 @@ test "a blank line between two rows is refused, and the first one is named" with
     ("--draft ", "\nC??\n \t \n\n???\n", 3),
   )
 
-  with_grid(grid, () => {
-    expect run_command("{options}grid.txt") == CommandResult {
-      exit_code: 2,
-      stderr: "crossword-audit: line {line}: a blank line can't lie between two rows\n",
-    }
-  })
+  expect_refusal("{options}grid.txt", grid, "line {line}: a blank line can't lie between two rows")
 }
 
 test "blank lines before the first row and after the last don't matter" with scenarios {
-  with_grid("\n \nCAT\nORE\nWED\n\t\n\n", () => {
-    expect run_command("grid.txt")
-      == CommandResult { stdout: run_command("-", input: "CAT\nORE\nWED\n").stdout }
-  })
+  expected = run_on("-", "CAT\nORE\nWED\n").stdout
+  expect_report("grid.txt", "\n \nCAT\nORE\nWED\n\t\n\n", exit_code: 0, expected)
 }
 
 test "a voicing mark, a stretching stroke or a ligature gets no square" with scenarios {
@@ -770,13 +724,7 @@ test "a voicing mark, a stretching stroke or a ligature gets no square" with sce
     ("ﬁT\nON\n", "line 1, character 1", "FB01"),
   )
 
-  with_grid(grid, () => {
-    expect run_command("grid.txt") == CommandResult {
-      exit_code: 2,
-      stderr: "crossword-audit: {position}: expected a letter, # for a black square, "
-        + "or | or _ for a bar, but found U+{code}\n",
-    }
-  })
+  expect_refusal("grid.txt", grid, stray_message(position, "U+{code}"))
 }
 
 test "a long-vowel mark fills a square" with scenarios {
@@ -806,9 +754,7 @@ test "a long-vowel mark fills a square" with scenarios {
 
     """
 
-  with_grid("ｶｰ\nﾒｽ\n", () => {
-    expect run_command("grid.txt") == CommandResult { stdout: expected }
-  })
+  expect_report("grid.txt", "ｶｰ\nﾒｽ\n", exit_code: 0, expected)
 }
 
 test "a repeat in Hebrew is found, whether or not it's written with a final letter" with scenarios {
@@ -841,17 +787,9 @@ test "a repeat in Hebrew is found, whether or not it's written with a final lett
     """
 
   mem = each('\u{5de}', '\u{5dd}')
-  with_grid("ש{mem}\nמה\n", () => {
-    expect run_command("grid.txt") == CommandResult { exit_code: 1, stdout: expected }
-  })
+  expect_report("grid.txt", "ש{mem}\nמה\n", exit_code: 1, expected)
 }
 
 test "a stray character isn't skipped, even if the rest would be a sound grid" with scenarios {
-  with_grid("A*B\nCD\n", () => {
-    expect run_command("grid.txt") == CommandResult {
-      exit_code: 2,
-      stderr: "crossword-audit: line 1, character 2: expected a letter, # for a black square, "
-        + "or | or _ for a bar, but found '*'\n",
-    }
-  })
+  expect_refusal("grid.txt", "A*B\nCD\n", stray_message("line 1, character 2", "'*'"))
 }
