@@ -76,3 +76,38 @@ test "a voicing mark, a stretching stroke or a ligature gets no square" with sce
 
   expect_refusal("grid.txt", grid, stray_message(position, "U+{code}"))
 }
+
+test "accents count however they're typed, and ß is shown as its capital" with scenarios {
+  expected = """
+    +---+---+---+
+    |1   2   3  |
+    | É   T   É |
+    +   +   +   +
+    |4          |
+    | E   T   E |
+    +   +   +   +
+    |5          |
+    | M   A   ẞ |
+    +---+---+---+
+
+    Across
+      1  ÉTÉ (3)
+      4  ETE (3)
+      5  MAẞ (3)
+
+    Down
+      1  ÉEM (3)
+      2  TTA (3)
+      3  ÉEẞ (3)
+
+    Symmetry: ok
+    Connection: ok
+    Duplicate answers: ok
+    Unchecked squares: ok
+
+    No faults found.
+
+    """
+
+  expect_report("-", "\u{feff}e\u{301} t é\r\ne t e\r\nm a ß\r\n", exit_code: 0, expected)
+}

@@ -226,3 +226,40 @@ test "a draft with one unfilled square has every fault of its pattern" with scen
 
   expect_report("--draft --style american grid.txt", "GO#\nA?#\n##X\n", exit_code: 1, expected)
 }
+
+test "a draft's filled answers repeat, and its unfilled ones don't" with scenarios {
+  expected = """
+    +---+---+---+
+    |1   2   3  |
+    | C   A   T |
+    +   +   +   +
+    |4          |
+    | A   ?   ? |
+    +   +   +   +
+    |5          |
+    | T   ?   ? |
+    +---+---+---+
+
+    Across
+      1  CAT (3)
+      4  A?? (3)
+      5  T?? (3)
+
+    Down
+      1  CAT (3)
+      2  A?? (3)
+      3  T?? (3)
+
+    Draft: 4 unfilled squares
+    Symmetry: ok
+    Connection: ok
+    Duplicate answers: 1 fault
+      CAT is at 1 across (row 1, column 1) and 1 down (row 1, column 1)
+    Unchecked squares: ok
+
+    1 fault found.
+
+    """
+
+  expect_report("--draft grid.txt", "CAT\nA??\nT??\n", exit_code: 1, expected)
+}

@@ -1,6 +1,6 @@
 // The options that choose a style or change it, and the ones that are refused.
 import server/scenarios
-import ./steps { expect_refusal, run_on }
+import ./steps { expect_refusal, expect_report, run_on }
 
 test "--min-length can lower the shortest entry or raise it, and the last one counts"
     with scenarios {
@@ -45,5 +45,52 @@ test "--round-up is refused with the american style" with scenarios {
   expect_bad_options(
     each("--style american --round-up", "--round-up --style british --style american"),
     "--round-up doesn't apply to --style american, which allows no unchecked letters",
+  )
+}
+
+test "the last style and the last length count, on either side of the file" with scenarios {
+  expected = """
+    +---+---+---+---+---+
+    |1       2       3  |
+    | S   T   A   R   T |
+    +   +---+   +---+   +
+    |4                  |
+    | H   O   N   E   Y |
+    +---+---+---+---+---+
+
+    Across
+      1  START (5)
+      4  HONEY (5)
+
+    Down
+      1  SH (2)
+      2  AN (2)
+      3  TY (2)
+
+    Style barred: 5 entries, 0 black squares, 10 letters, 4 unchecked
+    Symmetry: ok
+    Connection: ok
+    Duplicate answers: ok
+    Unchecked squares: ok
+    Short entries: ok
+    Checking: ok
+
+    No faults found.
+
+    """
+
+  expect_report(
+    "--style american --min-length 9 grid.txt --style barred --round-up --min-length 2",
+    "S T_ A R_ T\nH O  N E  Y\n",
+    exit_code: 0,
+    expected,
+  )
+}
+
+test "--min-length is refused without a style, even for a sound grid" with scenarios {
+  expect_refusal(
+    "--min-length 3 grid.txt",
+    "CAT\nORE\nWED\n",
+    "--min-length needs --style (see --help)",
   )
 }

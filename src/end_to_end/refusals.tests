@@ -1,4 +1,4 @@
-// Files that are refused for their lines or their characters.
+// Files that are refused for their lines, their characters or their bars.
 import server/scenarios
 import /src/refusal_texts { stray_message }
 import ./steps { expect_refusal, expect_report, run_on }
@@ -37,4 +37,14 @@ test "a . is refused in a draft too, and the message says how to write an unfill
   )
 
   expect_refusal(arguments, grid, stray_message(position, "'.'", is_draft: true))
+}
+
+test "a short row is refused with its line in the file, counting blank lines" with scenarios {
+  message = "line 3: this row has 2 squares, but the first has 3"
+  expect_refusal("grid.txt", "\nCAT\nOR\nWED\n", message)
+}
+
+test "a bar beside a black square is refused with its character, counting spaces" with scenarios {
+  message = "line 2, character 4: a bar has to lie between two letters"
+  expect_refusal("grid.txt", "C A T\nO R|#\nW E D\n", message)
 }
