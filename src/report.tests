@@ -7,19 +7,26 @@ import ./style { Style }
 
 type Side = Int where 1 <= it <= 7
 
-fn expect_agreement(rows: [List<Cell>], styles: [Rules]) {
-  expect_same_reports(model.picture_of(rows), styles, is_draft: false)
+// Cuts the first cells into rows of this width. Any that are left over aren't used.
+fn picture_from(cells: [Cell], height: Int, width: Int) -> Picture {
+  model.picture_of(List.filled_by(height, row => copy cells[row * width..(row + 1) * width]))
 }
 
-// Compares the reports without a style, and then with each of these rules.
-fn expect_same_reports(picture: Picture, styles: [Rules], is_draft: Bool) {
+// Returns the program's report.
+fn report_on(text: Str, rules: Rules?, is_draft: Bool) -> Text {
+  grid = read_grid(text, is_draft)
+  render(grid, auditor.audit(grid, rules), is_draft)
+}
+
+// Compares the program's report with the model's, without a style and then with each of these.
+fn expect_agreement(picture: Picture, styles: [Rules], is_draft: Bool = false) {
+  text = picture.file()
   if not picture.has_letters() {
-    expect read_grid(picture.file(), is_draft) fails :no_letters
+    expect read_grid(text, is_draft) fails :no_letters
     return
   }
 
-  grid = read_grid(picture.file(), is_draft)
-  expect render(grid, auditor.audit(grid, none), is_draft) == picture.report(none, is_draft)
+  expect report_on(text, none, is_draft) == picture.report(none, is_draft)
   for rules in styles {
     house = House {
       style: rules.style.name,
@@ -27,14 +34,12 @@ fn expect_same_reports(picture: Picture, styles: [Rules], is_draft: Bool) {
       round_up: rules.rounds_up,
     }
 
-    expect render(grid, auditor.audit(grid, rules), is_draft) == picture.report(house, is_draft)
+    expect report_on(text, rules, is_draft) == picture.report(house, is_draft)
   }
 }
 
 test "matches the model on any grid" (height: Side, width: Side, cells: [Cell; 49], rules: Rules) {
-  expect_agreement(List.filled_by(height, row => copy cells[row * width..(row + 1) * width]), [
-    rules,
-  ])
+  expect_agreement(picture_from(cells, height, width), [rules])
 }
 
 test "matches the model on any draft" (
@@ -44,10 +49,9 @@ test "matches the model on any draft" (
   is_erased: [Bool; 49],
   rules: Rules,
 ) {
-  filled =
-    model.picture_of(List.filled_by(height, row => copy cells[row * width..(row + 1) * width]))
+  filled = picture_from(cells, height, width)
   for erased in [is_erased, [false; 49], [true; 49]] {
-    expect_same_reports(filled.erased(erased), [rules], is_draft: true)
+    expect_agreement(filled.erased(erased), [rules], is_draft: true)
   }
 }
 
@@ -78,11 +82,11 @@ test "matches the model on a full-size grid, and on a draft of it" (
   }
 
   cells[Int(changed) % cells.size] = replacement
-  rows = List.filled_by(side, row => copy cells[row * side..(row + 1) * side])
-  expect_agreement(rows, [rules])
+  filled = picture_from(cells, side, side)
+  expect_agreement(filled, [rules])
 
-  draft = model.picture_of(rows).erased(List.filled_by(cells.size, _ => rng.below(4) == 0))
-  expect_same_reports(draft, [rules], is_draft: true)
+  draft = filled.erased(List.filled_by(cells.size, _ => rng.below(4) == 0))
+  expect_agreement(draft, [rules], is_draft: true)
 }
 
 test "matches the model on every pattern of six squares" {
@@ -97,7 +101,7 @@ test "matches the model on every pattern of six squares" {
 
   for pattern in 0..kinds.size.pow(6) {
     cells = List.filled_by(6, index => kinds[pattern / kinds.size.pow(index) % kinds.size])
-    expect_agreement(List.filled_by(height, row => copy cells[row * width..(row + 1) * width]), [])
+    expect_agreement(picture_from(cells, height, width), [])
   }
 }
 
@@ -111,19 +115,14 @@ test "matches the model on every way to check an entry of up to nine letters" {
       Cell { ..letter, content: if (pattern >> index) % 2 == 0 { :b } else { :black } }
     })
 
-    expect_agreement([List.filled(length, letter), beside], styles)
-    expect_agreement(beside.map(cell => [letter, cell]), styles)
+    expect_agreement(model.picture_of([List.filled(length, letter), beside]), styles)
+    expect_agreement(model.picture_of(beside.map(cell => [letter, cell])), styles)
   }
 }
 
 // Hebrew has 22 letters, and five of them take another form at the end of a word.
 const hebrew_letters = "אבגדהוזחטיכלמנסעפצקרשת".char_list()
 const hebrew_endings = "אבגדהוזחטיךלםןסעףץקרשת".char_list()
-
-fn report_on(text: Str, rules: Rules?, is_draft: Bool) -> Text {
-  grid = read_grid(text, is_draft)
-  render(grid, auditor.audit(grid, rules), is_draft)
-}
 
 // The model only has A and B, so each Hebrew letter takes a turn as its B.
 test "a Hebrew letter gets the same report in either form, wherever it is" (
@@ -134,8 +133,7 @@ test "a Hebrew letter gets the same report in either form, wherever it is" (
   rules: Rules?,
   is_draft: Bool,
 ) {
-  picture =
-    model.picture_of(List.filled_by(height, row => copy cells[row * width..(row + 1) * width]))
+  picture = picture_from(cells, height, width)
   if not picture.has_letters() { return }
   pieces = picture.file().split('B').map(piece => "{piece}")
   for index, letter in hebrew_letters {
