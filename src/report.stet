@@ -7,35 +7,47 @@ import ./numbering { Entry }
 import ./style { Rules }
 import ./symmetry
 
+// The report's parts are set apart by blank lines.
 pub fn render(grid: Grid, audit: Audit, is_draft: Bool = false) -> Text {
-  var checks: List<Text> = [
+  parts: List<Text> = [
+    drawing.draw(grid),
+    entry_list("Across", audit.across),
+    entry_list("Down", audit.down),
+    findings(grid, audit, is_draft),
+    verdict(audit.fault_count()),
+  ]
+
+  parts.join("\n")
+}
+
+// Gives the counts for a draft and for a style, and then the result of each check that applies.
+fn findings(grid: Grid, audit: Audit, is_draft: Bool) -> Text {
+  var sections = List<Text>()
+  if is_draft { sections.push(draft_line(grid)) }
+  if audit.rules is some(rules) { sections.push(style_line(grid, audit, rules)) }
+  sections.append(common_checks(grid, audit))
+  if audit.rules is some(rules) { sections.append(style_checks(audit, rules)) }
+  sections.join("")
+}
+
+fn common_checks(grid: Grid, audit: Audit) -> List<Text> {
+  [
     check_result("Symmetry", symmetry_faults(grid, audit)),
     check_result("Connection", audit.cut_off_areas.map(cut_off_area)),
     check_result("Duplicate answers", audit.repeated_answers.map(repeated_answer)),
     check_result("Unchecked squares", audit.unchecked_squares.map(place => unchecked(grid, place))),
   ]
+}
 
-  if audit.rules is some(rules) {
-    checks.insert(0, style_line(grid, audit, rules))
-    short = audit.short_entries.map(entry => short_entry(entry, rules))
-    checks.push(check_result("Short entries", short))
-    if rules.style.allows_unchecked {
-      badly_checked = audit.badly_checked_entries.map(found => badly_checked_entry(found, rules))
-      checks.push(check_result("Checking", badly_checked))
-    }
+fn style_checks(audit: Audit, rules: Rules) -> List<Text> {
+  short = audit.short_entries.map(entry => short_entry(entry, rules))
+  var checks: List<Text> = [check_result("Short entries", short)]
+  if rules.style.allows_unchecked {
+    badly_checked = audit.badly_checked_entries.map(found => badly_checked_entry(found, rules))
+    checks.push(check_result("Checking", badly_checked))
   }
 
-  if is_draft { checks.insert(0, draft_line(grid)) }
-
-  parts: List<Text> = [
-    drawing.draw(grid),
-    entry_list("Across", audit.across),
-    entry_list("Down", audit.down),
-    checks.join(""),
-    verdict(audit.fault_count()),
-  ]
-
-  parts.join("\n")
+  checks
 }
 
 fn entry_list(title: Str, entries: [Entry]) -> Text {
