@@ -7,7 +7,7 @@ import ./style_terms {
   breaks, is_badly_checked, is_british_or_barred, is_crossed, is_unchecked_fault, unchecked_letters,
 }
 import ./terms {
-  is_fully_checked, is_in_no_entry, is_in_reading_order, is_unchecked, lies_in_word, spells,
+  is_fully_checked, is_in_no_entry, is_in_reading_order, is_unchecked, is_whole_word, lies_in_word,
 }
 
 // `unchecked` says of each of the entry's letters whether it's unchecked.
@@ -54,7 +54,7 @@ pub spec fn is_accurate(grid: Grid, found: Checking, rules: Rules) -> Bool {
 }
 
 spec fn is_entry_of(grid: Grid, entry: Entry) -> Bool {
-  entry.answer.size >= 2 and spells(grid, entry.start, entry.direction, entry.answer)
+  entry.answer.size >= 2 and is_whole_word(grid, entry.start, entry.direction, entry.answer)
 }
 
 fn checking_of(grid: Grid, entry: Entry, rules: Rules) -> Checking {

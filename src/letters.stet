@@ -1,6 +1,6 @@
 // Puts together the letters that Unicode's normalization leaves in parts.
 import unicode
-import ./notation { is_allowed, is_joined_from, spells }
+import ./notation { are_parts_of, is_allowed, is_joined_from }
 
 // NFC makes one character of most letters and their accents, but it takes a few apart, such as
 // Bengali's U+09DC. This gives each of those letters by the text that it becomes.
@@ -23,8 +23,8 @@ fn find_split_letters() -> SplitLetters {
   SplitLetters { by_parts }
 }
 
-fn SplitLetters.spelled_by(self, base: Char, mark: Char) -> Char? {
-  claim if result is some(letter) { spells(base, mark, letter) }
+fn SplitLetters.made_of(self, base: Char, mark: Char) -> Char? {
+  claim if result is some(letter) { are_parts_of(base, mark, letter) }
 
   @by_parts.get(unicode.nfc("{base}{mark}"))
 }
@@ -41,7 +41,7 @@ pub fn rejoin(line: [Char]) -> List<Char> {
   for character in line {
     if may_be_mark(character)
         and joined.last() is some(last)
-        and split_letters.spelled_by(last, character) is some(letter) {
+        and split_letters.made_of(last, character) is some(letter) {
       joined[joined.size - 1] = letter
     } else {
       joined.push(character)

@@ -230,24 +230,25 @@ fn is_checked(point: Point, words: [Word]) -> Bool {
   words.count(word => word.points.has(point)) == 2
 }
 
-// Writes each word with a ? for each unchecked letter, and looks for what the style forbids.
+// Writes each word with an x for each unchecked letter and a - for each checked one, and looks for
+// what the style forbids.
 fn checking(words: [Word], house: House) -> List<Text> {
   var faults = List<Text>()
   for word in words {
-    marks = word.points.map(point => if is_checked(point, words) { "." } else { "?" }).join("")
+    marks = word.points.map(point => if is_checked(point, words) { "-" } else { "x" }).join("")
     share = F64(marks.size) / if house.style == "british" { 2.0 } else { 3.0 }
     allowed = if house.round_up { share.ceil() } else { share.floor() }
     var reasons = List<Text>()
-    if F64(marks.count("?")) > allowed { reasons.push("too many ({allowed} allowed)") }
+    if F64(marks.count("x")) > allowed { reasons.push("too many ({allowed} allowed)") }
     if house.style == "british" {
-      if marks.contains("???") { reasons.push("three in a row") }
-      if marks.starts_with("??") or marks.ends_with("??") { reasons.push("two at an end") }
-    } else if marks.contains("??") {
+      if marks.contains("xxx") { reasons.push("three in a row") }
+      if marks.starts_with("xx") or marks.ends_with("xx") { reasons.push("two at an end") }
+    } else if marks.contains("xx") {
       reasons.push("two in a row")
     }
 
     if reasons.is_empty() { continue }
-    places = List.filled_by(marks.size, i => i + 1).filter(place => marks[place - 1] == '?')
+    places = List.filled_by(marks.size, i => i + 1).filter(place => marks[place - 1] == 'x')
     at = places.map(place => "{place}").join(", ")
     faults.push("{heading(word, words)} is unchecked at {at}: {reasons.join("; ")}")
   }

@@ -31,7 +31,7 @@ pub spec fn is_allowed(character: Char, is_draft: Bool) -> Bool {
 }
 
 // Whether Unicode takes these two characters, in this order, to be the same text as this letter.
-pub spec fn spells(base: Char, mark: Char, letter: Char) -> Bool {
+pub spec fn are_parts_of(base: Char, mark: Char, letter: Char) -> Bool {
   unicode.is_letter(letter) and unicode.nfc_spec("{base}{mark}") == unicode.nfc_spec("{letter}")
 }
 
@@ -42,7 +42,9 @@ pub spec fn is_always_stray(character: Char, is_draft: Bool) -> Bool {
 
 spec fn is_part_of_a_letter(part: Char) -> Bool {
   any other: Char {
-    any letter: Char { spells(part, other, letter) or spells(other, part, letter) }
+    any letter: Char {
+      are_parts_of(part, other, letter) or are_parts_of(other, part, letter)
+    }
   }
 }
 
@@ -58,7 +60,7 @@ pub spec fn is_joined_from(joined: [Char], line: [Char]) -> Bool {
   last = joined.last() else return false
   (earlier, before) = (joined[..joined.size - 1], line[..line.size - 1])
   (last == typed and is_joined_from(earlier, before)) or any base: Char {
-    spells(base, typed, last) and is_joined_from(earlier + [base], before)
+    are_parts_of(base, typed, last) and is_joined_from(earlier + [base], before)
   }
 }
 

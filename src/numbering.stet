@@ -1,6 +1,6 @@
 // Finds a grid's entries, and gives them their numbers.
 import ./grid { Direction, Grid, Place }
-import ./terms { begins_word, is_in_reading_order, runs_on_from, spells }
+import ./terms { begins_word, is_in_reading_order, is_whole_word, runs_on_from }
 
 pub data Entry { number: Int, direction: Direction, start: Place, answer: List<Char> }
 
@@ -31,7 +31,7 @@ pub fn entries(grid: Grid, direction: Direction) -> List<Entry> {
   claim every entry in result {
     entry.direction == direction
       and entry.answer.size >= 2
-      and spells(grid, entry.start, direction, entry.answer)
+      and is_whole_word(grid, entry.start, direction, entry.answer)
       and numbered_squares(grid).get(entry.number - 1) == entry.start
   }
 
@@ -62,7 +62,7 @@ fn begins_entry(grid: Grid, place: Place, direction: Direction) -> Bool {
 }
 
 fn read_answer(grid: Grid, start: Place, direction: Direction) -> List<Char> {
-  claim spells(grid, start, direction, result)
+  claim is_whole_word(grid, start, direction, result)
   claim if runs_on_from(grid, start, direction, 0) { result.size >= 2 }
 
   var answer = List<Char>(), place = start

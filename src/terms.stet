@@ -29,7 +29,7 @@ pub spec fn begins_word(grid: Grid, place: Place, direction: Direction) -> Bool 
 }
 
 // Whether these are the letters from `start` up to the first edge, black square or bar.
-pub spec fn spells(grid: Grid, start: Place, direction: Direction, letters: [Char]) -> Bool {
+pub spec fn is_whole_word(grid: Grid, start: Place, direction: Direction, letters: [Char]) -> Bool {
   (every i in 0..letters.size { letter_from(grid, start, direction, i) == letters[i] })
     and (every i in 0..letters.size - 1 { runs_on_from(grid, start, direction, i) })
     and not runs_on_from(grid, start, direction, letters.size - 1)
