@@ -62,7 +62,7 @@ pub fn areas(grid: Grid) -> List<List<Place>> {
     prove every earlier in found {
       every place in area { not earlier.has(place) }
     } by {
-      stays_outside(grid, earlier, area, area.size)
+      stays_on_one_side(grid, earlier, area, area.size)
     }
 
     seen.extend(area)
@@ -111,12 +111,13 @@ fn neighbors(grid: Grid, place: Place) -> List<Place> {
   found
 }
 
-// An area that begins outside a sealed one never enters it.
-proof fn stays_outside(grid: Grid, sealed: [Place], area: [Place], count: Int) {
-  require is_sealed(grid, sealed), is_connected(grid, area), not sealed.has(area[0])
+// A connected area is all inside a sealed one, or all outside it. This says so of its first `count`
+// squares.
+pub proof fn stays_on_one_side(grid: Grid, sealed: [Place], area: [Place], count: Int) {
+  require is_sealed(grid, sealed), is_connected(grid, area)
   require 0 <= count <= area.size
   decreases count
-  claim every i in 0..count { not sealed.has(area[i]) }
+  claim every i in 0..count { sealed.has(area[i]) == sealed.has(area[0]) }
 
-  if count > 0 { stays_outside(grid, sealed, area, count - 1) }
+  if count > 0 { stays_on_one_side(grid, sealed, area, count - 1) }
 }

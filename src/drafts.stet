@@ -1,4 +1,7 @@
 // Proves that a draft's audit still stands when it's filled in. Nothing here is run.
+//
+// A name that begins with is_, are_ or has_ defines a term. The rest are lemmas, each named for
+// what it proves.
 import ./audit { audit }
 import ./connection
 import ./grid { Direction, Grid, Place }
@@ -44,10 +47,13 @@ pub proof fn filling_keeps_numbers(draft: Grid, filled: Grid, direction: Directi
   claim numbering.numbered_squares(draft) == numbering.numbered_squares(filled)
   claim are_same_slots(numbering.entries(draft, direction), numbering.entries(filled, direction))
 
-  same_places(numbering.numbered_squares(draft), numbering.numbered_squares(filled))
+  reading_order_fixes_the_list(
+    numbering.numbered_squares(draft),
+    numbering.numbered_squares(filled),
+  )
   a = numbering.entries(draft, direction)
   b = numbering.entries(filled, direction)
-  same_places(a.map(entry => entry.start), b.map(entry => entry.start))
+  reading_order_fixes_the_list(a.map(entry => entry.start), b.map(entry => entry.start))
 }
 
 pub proof fn filling_keeps_square_faults(draft: Grid, filled: Grid, rules: Rules?) {
@@ -60,10 +66,10 @@ pub proof fn filling_keeps_square_faults(draft: Grid, filled: Grid, rules: Rules
     and a.unmatched_bars_below == b.unmatched_bars_below
     and a.unchecked_squares == b.unchecked_squares
 
-  same_places(a.unmatched_black_squares, b.unmatched_black_squares)
-  same_places(a.unmatched_bars_right, b.unmatched_bars_right)
-  same_places(a.unmatched_bars_below, b.unmatched_bars_below)
-  same_places(a.unchecked_squares, b.unchecked_squares)
+  reading_order_fixes_the_list(a.unmatched_black_squares, b.unmatched_black_squares)
+  reading_order_fixes_the_list(a.unmatched_bars_right, b.unmatched_bars_right)
+  reading_order_fixes_the_list(a.unmatched_bars_below, b.unmatched_bars_below)
+  reading_order_fixes_the_list(a.unchecked_squares, b.unchecked_squares)
 }
 
 pub proof fn filling_keeps_entry_faults(draft: Grid, filled: Grid, rules: Rules?) {
@@ -83,11 +89,11 @@ pub proof fn filling_keeps_entry_faults(draft: Grid, filled: Grid, rules: Rules?
 
   filling_keeps_numbers(draft, filled, :across)
   filling_keeps_numbers(draft, filled, :down)
-  same_entries_at_fault(draft, filled, a.across + a.down, b.across + b.down, rules)
+  filling_keeps_entries_at_fault(draft, filled, a.across + a.down, b.across + b.down, rules)
   prove every i, found in a.badly_checked_entries {
     found.unchecked == b.badly_checked_entries[i].unchecked
   } by {
-    same_checking(draft, filled, found.entry, b.badly_checked_entries[i].entry)
+    filling_keeps_unchecked_letters(draft, filled, found.entry, b.badly_checked_entries[i].entry)
   }
 }
 
@@ -95,7 +101,7 @@ pub proof fn filling_keeps_cut_off_areas(draft: Grid, filled: Grid) {
   require has_same_pattern(draft, filled)
   claim are_same_areas(connection.cut_off_areas(draft), connection.cut_off_areas(filled))
 
-  same_areas(draft, filled)
+  filling_keeps_areas(draft, filled)
 }
 
 // No fill mends a draft's pattern, and the only new fault that one can bring is a repeated answer.
@@ -111,7 +117,13 @@ pub proof fn filling_keeps_fault_count(draft: Grid, filled: Grid, rules: Rules?)
   filling_keeps_cut_off_areas(draft, filled)
 }
 
-proof fn same_entries_at_fault(draft: Grid, filled: Grid, a: [Entry], b: [Entry], rules: Rules?) {
+proof fn filling_keeps_entries_at_fault(
+  draft: Grid,
+  filled: Grid,
+  a: [Entry],
+  b: [Entry],
+  rules: Rules?,
+) {
   require has_same_pattern(draft, filled), are_same_slots(a, b)
   decreases a.size
   claim are_same_slots(
@@ -125,17 +137,18 @@ proof fn same_entries_at_fault(draft: Grid, filled: Grid, a: [Entry], b: [Entry]
 
   if a.size > 0 {
     last = a.size - 1
-    same_entries_at_fault(draft, filled, a[..last], b[..last], rules)
-    same_checking(draft, filled, a[last], b[last])
+    filling_keeps_entries_at_fault(draft, filled, a[..last], b[..last], rules)
+    filling_keeps_unchecked_letters(draft, filled, a[last], b[last])
   }
 }
 
-proof fn same_checking(draft: Grid, filled: Grid, a: Entry, b: Entry) {
+proof fn filling_keeps_unchecked_letters(draft: Grid, filled: Grid, a: Entry, b: Entry) {
   require has_same_pattern(draft, filled), is_same_slot(a, b)
   claim unchecked_letters(draft, a) == unchecked_letters(filled, b)
 }
 
-proof fn same_places(a: [Place], b: [Place]) {
+// Two lists of the same places, each in reading order, are equal.
+proof fn reading_order_fixes_the_list(a: [Place], b: [Place]) {
   require is_in_reading_order(a), is_in_reading_order(b)
   require every place: Place { a.has(place) == b.has(place) }
   claim a == b
@@ -143,7 +156,7 @@ proof fn same_places(a: [Place], b: [Place]) {
   same_members_sorted(a, b, (first, second) => reads_before(first, second))
 }
 
-proof fn same_areas(draft: Grid, filled: Grid) {
+proof fn filling_keeps_areas(draft: Grid, filled: Grid) {
   require has_same_pattern(draft, filled)
 
   spec a = connection.areas(draft)
@@ -153,44 +166,34 @@ proof fn same_areas(draft: Grid, filled: Grid) {
   prove every area in a {
     any other in b { other[0] == area[0] and is_same_area(area, other) }
   } by {
-    has_twin(draft, filled, area)
+    each_area_finds_a_twin(draft, filled, area)
   }
 
-  same_places(a.map(area => area[0]), b.map(area => area[0]))
+  reading_order_fixes_the_list(a.map(area => area[0]), b.map(area => area[0]))
 }
 
 // Each area of one grid is an area of the other, and begins at the same square.
-proof fn has_twin(one: Grid, other: Grid, area: [Place]) {
+proof fn each_area_finds_a_twin(one: Grid, other: Grid, area: [Place]) {
   require has_same_pattern(one, other), connection.areas(one).has(area)
   claim any twin in connection.areas(other) { twin[0] == area[0] and is_same_area(area, twin) }
 
   prove every twin in connection.areas(other) {
     if twin.has(area[0]) { is_same_area(area, twin) }
   } by {
-    if twin.has(area[0]) { same_area(one, other, area, twin) }
+    if twin.has(area[0]) { overlapping_areas_coincide(one, other, area, twin) }
   }
 }
 
 // Two areas that share a square are the same.
-proof fn same_area(one: Grid, other: Grid, a: [Place], b: [Place]) {
+proof fn overlapping_areas_coincide(one: Grid, other: Grid, a: [Place], b: [Place]) {
   require has_same_pattern(one, other)
   require is_connected(one, a), is_sealed(one, a), a.all_distinct(place => place)
   require is_connected(other, b), is_sealed(other, b), b.all_distinct(place => place)
   require b.has(a[0])
   claim is_same_area(a, b)
 
-  stays_inside(one, other, b, a, a.size)
-  stays_inside(other, one, a, b, b.size)
+  connection.stays_on_one_side(one, b, a, a.size)
+  connection.stays_on_one_side(other, a, b, b.size)
   pigeonhole(a, place => place, b)
   pigeonhole(b, place => place, a)
-}
-
-// An area is all inside a sealed one of the same pattern, or all outside it.
-proof fn stays_inside(one: Grid, other: Grid, sealed: [Place], area: [Place], count: Int) {
-  require has_same_pattern(one, other), is_connected(one, area), is_sealed(other, sealed)
-  require 0 <= count <= area.size
-  decreases count
-  claim every i in 0..count { sealed.has(area[i]) == sealed.has(area[0]) }
-
-  if count > 0 { stays_inside(one, other, sealed, area, count - 1) }
 }
