@@ -1,6 +1,35 @@
-// Puts together the letters that Unicode's normalization leaves in parts.
+// Says what's a letter and how a square holds it, and puts together the letters that Unicode's
+// normalization leaves in parts.
 import unicode
 import ./notation { are_parts_of, is_allowed, is_joined_from }
+
+// Unicode counts a few invisible fillers and two hieroglyphic blanks as letters, but a square that
+// has one looks unfilled. It also counts some signs that aren't one letter.
+pub fn is_real_letter(character: Char) -> Bool {
+  unicode.is_letter(character)
+    and not unicode.is_default_ignorable(character)
+    and character is not '\u{13441}' | '\u{13442}'
+    and character is not '\u{ff9e}' | '\u{ff9f}'  // half-width katakana's voicing marks
+    and character != '\u{640}'                    // Arabic's stretching stroke
+    and character is not '\u{fb00}'..='\u{fb06}'  // Latin ligatures
+}
+
+// A crossword makes no difference between a Hebrew final letter and its usual form.
+pub table usual_form(letter: Char) -> Char {
+  '\u{5da}' => '\u{5db}'  // kaf
+  '\u{5dd}' => '\u{5de}'  // mem
+  '\u{5df}' => '\u{5e0}'  // nun
+  '\u{5e3}' => '\u{5e4}'  // pe
+  '\u{5e5}' => '\u{5e6}'  // tsadi
+  else      => letter
+}
+
+// Folding comes first, since a few letters have two capitals. Unicode folds ẞ to ß, but doesn't
+// capitalize ß to ẞ.
+pub fn capital(letter: Char) -> Char {
+  folded = unicode.fold_char(letter)
+  if folded == 'ß' { 'ẞ' } else { unicode.upper_char(folded) }
+}
 
 // NFC makes one character of most letters and their accents, but it takes a few apart, such as
 // Bengali's U+09DC. This gives each of those letters by the text that it becomes.

@@ -1,7 +1,8 @@
 // Which characters fill a square, and as what letter. These go through read_grid, so that they
 // cover the normalizing and the joining too.
 import ./grid { Square }
-import ./reader { Position, Problem, read_grid }
+import ./problems { Position, Problem }
+import ./reader { read_grid }
 import ./refusal_texts { refusal, stray_message }
 
 // Unicode calls all of these letters. The first are four fillers and two hieroglyphic blanks, which

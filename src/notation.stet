@@ -2,7 +2,7 @@
 // of this calls the code that it judges.
 import unicode
 import ./grid { Direction, Grid, Place, Square }
-import ./reader { Position, Problem }
+import ./problems { Position, Problem }
 import ./terms { is_barred }
 
 // A bar as it's written, at a line and a character that count from 1. It follows the square at a
