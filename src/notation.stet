@@ -93,18 +93,26 @@ pub spec fn rows_in(lines: [List<Char>]) -> [List<Char?>] {
 }
 
 // Whether the line at `index` is blank, and has a row somewhere above it and another below.
-pub spec fn is_gap(lines: [List<Char>], index: Int) -> Bool {
+spec fn is_gap(lines: [List<Char>], index: Int) -> Bool {
   0 <= index < lines.size
     and is_blank(lines[index])
     and has_row(lines[..index])
     and has_row(lines[index + 1..])
 }
 
-pub spec fn is_blank(line: [Char]) -> Bool {
+pub spec fn is_first_gap(lines: [List<Char>], index: Int) -> Bool {
+  is_gap(lines, index) and every earlier in 0..index { not is_gap(lines, earlier) }
+}
+
+pub spec fn has_no_gaps(lines: [List<Char>]) -> Bool {
+  every index in 0..lines.size { not is_gap(lines, index) }
+}
+
+spec fn is_blank(line: [Char]) -> Bool {
   every character in line { character is ' ' | '\t' }
 }
 
-pub spec fn has_row(lines: [List<Char>]) -> Bool {
+spec fn has_row(lines: [List<Char>]) -> Bool {
   any line in lines { is_row(line) }
 }
 
@@ -141,7 +149,7 @@ pub spec fn is_rectangle(lines: [List<Char>], is_draft: Bool) -> Bool {
   (every line in lines {
     every character in line { is_allowed(character, is_draft) }
   })
-    and (every index in 0..lines.size { not is_gap(lines, index) })
+    and has_no_gaps(lines)
     and (every row in rows { row.size == rows[0].size })
     and any row in rows {
       any square in row { square is not none }
@@ -215,8 +223,7 @@ pub spec fn has_mistake(lines: [List<Char>], is_draft: Bool, problem: Problem) -
     :unknown_character(position, found) => 1 <= position.line <= lines.size
       and lines[position.line - 1].get(position.character - 1) == found
       and not is_allowed(found, is_draft)
-    :blank_line(line) => is_gap(lines, line - 1)
-      and every earlier in 0..line - 1 { not is_gap(lines, earlier) }
+    :blank_line(line) => is_first_gap(lines, line - 1)
     :uneven_row(line, squares, expected) => 1 <= line <= lines.size
       and squares == squares_in(lines[line - 1]).size
       and squares > 0

@@ -1,13 +1,14 @@
 // Reads a grid from its text, a row at a time. README.md describes the format.
 import unicode
 import ./bar_marks { BarMark, add_bars, as_written, has_no_bars }
+import ./blank_lines { refuse_gap_above }
 import ./decoding { decode }
 import ./grid { Grid, Place, Square, unfilled }
 import ./letters { capital, is_real_letter, usual_form }
 import ./notation {
-  bars_in, bars_in_line, has_bad_encoding, has_just, has_mistake, has_row, has_unbroken_rows,
-  is_allowed, is_always_stray, is_blank, is_rectangle, is_row, is_valid, letters_of, rows_in,
-  squares_in, valid_rows_are_unbroken,
+  bars_in, bars_in_line, has_bad_encoding, has_just, has_mistake, has_no_gaps, has_unbroken_rows,
+  is_allowed, is_always_stray, is_rectangle, is_valid, letters_of, rows_in, squares_in,
+  valid_rows_are_unbroken,
 }
 import ./problems { Position, Problem }
 import ./terms { has_bars_only_between_letters }
@@ -70,42 +71,23 @@ fn read_squares(lines: [List<Char>], is_draft: Bool, edit bars: List<BarMark>) -
   claim if fails problem { has_mistake(lines, is_draft, problem) }
 
   var rows = List<List<Square>>()
-  var blank_line: Int? = none  // The first that comes after a row.
   for index, text in lines {
-    // The rows so far are those of the lines so far.
+    // The rows and the bars so far are those of the lines so far.
     invariant letters_of(rows) == rows_in(lines[..index])
-
-    // So are the bars.
     invariant as_written(bars) == as_written(old bars) + bars_in(lines[..index])
-    invariant every squares in rows { squares.size == rows[0].size and has_no_bars(squares) }
+
+    // Those lines have no stray character, gap or uneven row.
     invariant every i in 0..index {
       every character in lines[i] { is_allowed(character, is_draft) }
     }
 
-    invariant rows.is_empty() == not has_row(lines[..index])
-
-    // No earlier line than `blank_line` is a blank one after a row.
-    invariant every i in 0..if blank_line is some(blank) { blank - 1 } else { index } {
-      not (is_blank(lines[i]) and has_row(lines[..i]))
-    }
-
-    // That line is one, and no row has come since.
-    invariant if blank_line is some(blank) {
-      1 <= blank <= index
-        and is_blank(lines[blank - 1])
-        and has_row(lines[..blank - 1])
-        and every i in blank - 1..index { not is_row(lines[i]) }
-    }
+    invariant has_no_gaps(lines[..index])
+    invariant every squares in rows { squares.size == rows[0].size and has_no_bars(squares) }
 
     line = index + 1
     squares = read_row(text, line, rows.size, is_draft, edit bars)
-    if squares.is_empty() {
-      has_only_spaces = text.all(character => character is ' ' | '\t')
-      if has_only_spaces and not rows.is_empty() and blank_line is none { blank_line = line }
-      continue
-    }
-
-    if blank_line is some(blank) { fail Problem.blank_line(blank) }
+    if squares.is_empty() { continue }
+    refuse_gap_above(lines, index)
     if rows.first() is some(first) and squares.size != first.size {
       fail Problem.uneven_row(line, squares.size, first.size)
     }
