@@ -40,13 +40,17 @@ type SplitLetters { by_parts: Map<Text, Char> }
 
 const split_letters = find_split_letters()
 
+// This runs as the program is built, which would be slow if it went through all of Unicode.
 fn find_split_letters() -> SplitLetters {
+  letter_ranges = unicode.category_ranges("L") else panic("L is Unicode's category of letters")
   var by_parts = Map<Text, Char>()
-  for code in 0..=0x10ffff {
-    letter = Char.of(u32(code)) else continue
-    if not unicode.is_letter(letter) { continue }
-    parts = unicode.nfc("{letter}")
-    if parts.char_count() > 1 { by_parts[parts] = letter }
+  for range in letter_ranges.chunks(2) {
+    for code in range[0]..=range[1] {
+      letter = Char.of(u32(code)) else continue
+      if not unicode.is_letter(letter) { continue }  // The type's claim is proved from this.
+      parts = unicode.nfc("{letter}")
+      if parts.char_count() > 1 { by_parts[parts] = letter }
+    }
   }
 
   SplitLetters { by_parts }
@@ -80,4 +84,8 @@ pub fn rejoin(line: [Char]) -> List<Char> {
   joined
 }
 
-fn may_be_mark(character: Char) -> Bool { character > '~' and not unicode.is_letter(character) }
+// No mark is a letter or is in ASCII, so this spares spaces, black squares and bars a slow lookup.
+fn may_be_mark(character: Char) -> Bool {
+  is_ascii = Int(character) < 0x80
+  not is_ascii and not unicode.is_letter(character)
+}
