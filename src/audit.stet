@@ -1,16 +1,14 @@
-// Gathers all that there is to say about a grid.
+// Gathers all that there is to say about a grid. verdict.stet proves what its count of faults
+// means.
 import ./checking { Checking }
 import ./connection
 import ./duplicates
 import ./grid { Grid, Place }
 import ./numbering { Entry }
 import ./style { Rules }
-import ./style_terms { is_badly_checked, is_crossed, is_too_short, is_unchecked_fault }
+import ./style_terms { is_badly_checked, is_too_short, is_unchecked_fault }
 import ./symmetry
-import ./terms {
-  is_connected, is_in_no_entry, is_in_reading_order, is_symmetric, is_unmatched_bar,
-  is_unmatched_black, is_white,
-}
+import ./terms { is_in_reading_order, is_unmatched_bar, is_unmatched_black }
 
 pub data Audit {
   rules: Rules?,
@@ -30,38 +28,6 @@ pub data Audit {
 pub fn audit(grid: Grid, rules: Rules?) -> Audit {
   claim never panics
 
-  // A grid passes exactly when it meets every check that applies.
-  claim (result.fault_count() == 0)
-    == (is_symmetric(grid)
-      and connection.areas(grid).size <= 1
-      and duplicates.has_no_repeats(result.across + result.down)
-      and (every place: Place { not is_unchecked_fault(grid, place, rules) })
-      and every entry in result.across + result.down {
-        not is_too_short(entry, rules) and not is_badly_checked(grid, entry, rules)
-      })
-
-  // However a grid comes to pass, no letter in it is out of a solver's reach.
-  claim if result.fault_count() == 0 {
-    every area in connection.areas(grid) {
-      is_connected(grid, area) and every place: Place {
-        if is_white(grid, place.row, place.column) { area.has(place) }
-      }
-    }
-  }
-
-  // Nor has it a letter that no clue leads to, or an answer that no other helps to solve.
-  claim if result.fault_count() == 0 {
-    (every place: Place { not is_in_no_entry(grid, place) })
-      and every entry in result.across + result.down {
-        any index in 0..entry.answer.size { is_crossed(grid, entry, index) }
-      }
-  }
-
-  // This lets a proof about an audit use what's known of its parts.
-  claim numbering.entries(grid, :across) returns _
-    and numbering.entries(grid, :down) returns _
-    and connection.cut_off_areas(grid) returns _
-
   claim result.rules == rules
   claim result.across == numbering.entries(grid, :across)
   claim result.down == numbering.entries(grid, :down)
@@ -79,13 +45,11 @@ pub fn audit(grid: Grid, rules: Rules?) -> Audit {
     and is_in_reading_order(result.unmatched_bars_below)
     and is_in_reading_order(result.unchecked_squares)
 
-  claim result.unmatched_black_squares == symmetry.unmatched_black_squares(grid)
-    and result.unmatched_bars_right == symmetry.unmatched_bars(grid, :across)
-    and result.unmatched_bars_below == symmetry.unmatched_bars(grid, :down)
-
+  claim result.unchecked_squares.size
+    == grid.places().count(place => is_unchecked_fault(grid, place, rules))
   claim result.cut_off_areas == connection.cut_off_areas(grid)
   claim result.repeated_answers == duplicates.repeated_answers(result.across + result.down)
-
+  claim result.repeated_answers.is_empty() == duplicates.has_no_repeats(result.across + result.down)
   claim result.short_entries
     == (result.across + result.down).filter(entry => is_too_short(entry, rules))
   claim result.badly_checked_entries.map(found => found.entry)
@@ -94,46 +58,23 @@ pub fn audit(grid: Grid, rules: Rules?) -> Audit {
     rules is some(chosen) and checking.is_accurate(grid, found, chosen)
   }
 
-  // Every fault counts once. So does a repeated answer, and every area but one.
-  spec places = grid.places()
-  claim result.fault_count()
-    == places.count(place => is_unmatched_black(grid, place))
-      + places.count(place => is_unmatched_bar(grid, place, :across))
-      + places.count(place => is_unmatched_bar(grid, place, :down))
-      + max(connection.areas(grid).size - 1, 0)
-      + result.repeated_answers.size
-      + places.count(place => is_unchecked_fault(grid, place, rules))
-      + result.short_entries.size
-      + result.badly_checked_entries.size
+  // The claims above say what the symmetry lists hold, in the spec's terms. This says where they
+  // come from, so that verdict.stet can count them, and show that no style changes them.
+  claim result.unmatched_black_squares == symmetry.unmatched_black_squares(grid)
+    and result.unmatched_bars_right == symmetry.unmatched_bars(grid, :across)
+    and result.unmatched_bars_below == symmetry.unmatched_bars(grid, :down)
 
-  proof symmetry.finds_every_asymmetry(grid)
+  // This lets a proof about an audit use what's known of its parts.
+  claim numbering.entries(grid, :across) returns _
+    and numbering.entries(grid, :down) returns _
+    and symmetry.unmatched_black_squares(grid) returns _
+    and symmetry.unmatched_bars(grid, :across) returns _
+    and symmetry.unmatched_bars(grid, :down) returns _
+    and connection.cut_off_areas(grid) returns _
+
   across = numbering.entries(grid, :across)
   down = numbering.entries(grid, :down)
   entries = across + down
-  (unchecked_squares, badly_checked_entries) = match rules {
-    some(chosen) if chosen.style.allows_unchecked =>
-      (checking.letters_in_no_entry(grid), checking.badly_checked_entries(grid, entries, chosen))
-    else => (checking.unchecked_squares(grid), List<Checking>())
-  }
-
-  short_entries = if rules is some(chosen) { style.short_entries(entries, chosen) } else { [] }
-  prove unchecked_squares.size == places.count(place => is_unchecked_fault(grid, place, rules))
-  prove unchecked_squares.is_empty()
-    == every place: Place { not is_unchecked_fault(grid, place, rules) }
-  prove badly_checked_entries.is_empty()
-    == every entry in entries { not is_badly_checked(grid, entry, rules) }
-  prove if unchecked_squares.is_empty() and badly_checked_entries.is_empty() {
-    every entry in entries {
-      any index in 0..entry.answer.size { is_crossed(grid, entry, index) }
-    }
-  } by {
-    prove every entry in entries {
-      any index in 0..entry.answer.size { is_crossed(grid, entry, index) }
-    } by {
-      checking.is_crossed_somewhere(grid, entry, rules)
-    }
-  }
-
   Audit {
     rules,
     across,
@@ -143,26 +84,34 @@ pub fn audit(grid: Grid, rules: Rules?) -> Audit {
     unmatched_bars_below: symmetry.unmatched_bars(grid, :down),
     cut_off_areas: connection.cut_off_areas(grid),
     repeated_answers: duplicates.repeated_answers(entries),
-    unchecked_squares,
-    short_entries,
-    badly_checked_entries,
+    unchecked_squares: unchecked_faults(grid, rules),
+    short_entries: length_faults(entries, rules),
+    badly_checked_entries: checking_faults(grid, entries, rules),
   }
 }
 
-// A style changes nothing that a solver sees, and hides no fault but an unchecked letter of an
-// entry.
-pub proof fn style_hides_nothing(grid: Grid, rules: Rules) {
-  spec plain = audit(grid, none)
-  spec styled = audit(grid, rules)
-  claim styled.across == plain.across and styled.down == plain.down
-  claim styled.unmatched_black_squares == plain.unmatched_black_squares
-    and styled.unmatched_bars_right == plain.unmatched_bars_right
-    and styled.unmatched_bars_below == plain.unmatched_bars_below
-    and styled.cut_off_areas == plain.cut_off_areas
-    and styled.repeated_answers == plain.repeated_answers
+// Under a style that allows unchecked letters, one is only a fault by itself if it's in no entry.
+fn unchecked_faults(grid: Grid, rules: Rules?) -> List<Place> {
+  if rules is some(chosen) and chosen.style.allows_unchecked {
+    checking.letters_in_no_entry(grid)
+  } else {
+    checking.unchecked_squares(grid)
+  }
+}
 
-  claim every place: Place {
-    if is_in_no_entry(grid, place) { styled.unchecked_squares.has(place) }
+// Without a style, no entry is too short.
+fn length_faults(entries: [Entry], rules: Rules?) -> List<Entry> {
+  if rules is some(chosen) { style.short_entries(entries, chosen) } else { [] }
+}
+
+// Only a style that allows unchecked letters judges them by the entry.
+fn checking_faults(grid: Grid, entries: [Entry], rules: Rules?) -> List<Checking> {
+  proved require every entry in entries { checking.is_entry_of(grid, entry) }
+
+  if rules is some(chosen) and chosen.style.allows_unchecked {
+    checking.badly_checked_entries(grid, entries, chosen)
+  } else {
+    []
   }
 }
 

@@ -6,9 +6,7 @@ import ./style { Reason, Rules }
 import ./style_terms {
   breaks, is_badly_checked, is_british_or_barred, is_crossed, is_unchecked_fault, unchecked_letters,
 }
-import ./terms {
-  is_fully_checked, is_in_no_entry, is_in_reading_order, is_unchecked, is_whole_word, lies_in_word,
-}
+import ./terms { is_in_no_entry, is_in_reading_order, is_unchecked, is_whole_word, lies_in_word }
 
 // `unchecked` says of each of the entry's letters whether it's unchecked.
 pub data Checking { entry: Entry, unchecked: List<Bool>, reasons: List<Reason> }
@@ -17,7 +15,6 @@ pub fn unchecked_squares(grid: Grid) -> List<Place> {
   claim every place: Place { result.has(place) == is_unchecked(grid, place) }
   claim is_in_reading_order(result)
   claim result.size == grid.places().count(place => is_unchecked(grid, place))
-  claim result.is_empty() == is_fully_checked(grid)
 
   grid.places().filter(place => lacks_a_word(grid, place))
 }
@@ -53,7 +50,7 @@ pub spec fn is_accurate(grid: Grid, found: Checking, rules: Rules) -> Bool {
     and found.reasons == Reason.all.filter(reason => breaks(found.unchecked, rules, reason))
 }
 
-spec fn is_entry_of(grid: Grid, entry: Entry) -> Bool {
+pub spec fn is_entry_of(grid: Grid, entry: Entry) -> Bool {
   entry.answer.size >= 2 and is_whole_word(grid, entry.start, entry.direction, entry.answer)
 }
 

@@ -147,10 +147,6 @@ pub spec fn is_in_no_entry(grid: Grid, place: Place) -> Bool {
     and not lies_in_word(grid, place, :down)
 }
 
-pub spec fn is_fully_checked(grid: Grid) -> Bool {
-  every place: Place { not is_unchecked(grid, place) }
-}
-
 // Whether the pattern looks the same after a half turn. This compares each square with the one that
 // takes its place, and so doesn't depend on what counts as an unmatched square or bar.
 pub spec fn is_symmetric(grid: Grid) -> Bool {
