@@ -72,16 +72,18 @@ fn read_squares(lines: [List<Char>], is_draft: Bool, edit bars: List<BarMark>) -
 
   var rows = List<List<Square>>()
   for index, text in lines {
-    // The rows and the bars so far are those of the lines so far.
+    // The rows so far are those of the lines so far.
     invariant letters_of(rows) == rows_in(lines[..index])
+
+    // So are the bars.
     invariant as_written(bars) == as_written(old bars) + bars_in(lines[..index])
 
-    // Those lines have no stray character, gap or uneven row.
+    // Those lines have no gap, stray character or uneven row.
+    invariant has_no_gaps(lines[..index])
     invariant every i in 0..index {
       every character in lines[i] { is_allowed(character, is_draft) }
     }
 
-    invariant has_no_gaps(lines[..index])
     invariant every squares in rows { squares.size == rows[0].size and has_no_bars(squares) }
 
     line = index + 1

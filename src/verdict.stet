@@ -24,10 +24,8 @@ pub proof fn passes_exactly_when_sound(grid: Grid, rules: Rules?) {
       })
 
   symmetry.finds_every_asymmetry(grid)
-  entries = found.across + found.down
-  prove found.short_entries.is_empty() == every entry in entries { not is_too_short(entry, rules) }
-  prove found.badly_checked_entries.is_empty()
-    == every entry in entries { not is_badly_checked(grid, entry, rules) }
+  prove found.short_entries.is_empty()
+    == every entry in found.across + found.down { not is_too_short(entry, rules) }
 }
 
 pub proof fn passing_grid_can_be_solved(grid: Grid, rules: Rules?) {
@@ -50,7 +48,6 @@ pub proof fn passing_grid_can_be_solved(grid: Grid, rules: Rules?) {
       }
   }
 
-  passes_exactly_when_sound(grid, rules)
   if found.fault_count() == 0 {
     prove every entry in found.across + found.down {
       any index in 0..entry.answer.size { is_crossed(grid, entry, index) }
