@@ -84,8 +84,6 @@ pub fn rejoin(line: [Char]) -> List<Char> {
   joined
 }
 
-// No mark is a letter or is in ASCII, so this spares spaces, black squares and bars a slow lookup.
-fn may_be_mark(character: Char) -> Bool {
-  is_ascii = Int(character) < 0x80
-  not is_ascii and not unicode.is_letter(character)
-}
+// No mark is a letter or is in ASCII, whose last printable character is ~. Ruling those out spares
+// nearly every character a slow lookup.
+fn may_be_mark(character: Char) -> Bool { character > '~' and not unicode.is_letter(character) }

@@ -16,8 +16,9 @@ pub fn numbered_squares(grid: Grid) -> List<Place> {
     .filter(place => begins_entry(grid, place, :across) or begins_entry(grid, place, :down))
 }
 
-// Returns the entries that run in one direction, in order of their numbers.
-pub fn entries(grid: Grid, direction: Direction) -> List<Entry> {
+// Returns the entries that run in one direction, in order of their numbers. It's inline so that
+// each direction gets a loop of its own, which is faster.
+pub inline fn entries(grid: Grid, direction: Direction) -> List<Entry> {
   // Every word is listed, and only once.
   claim every place: Place {
     begins_word(grid, place, direction) == result.any(entry => entry.start == place)
