@@ -34,8 +34,8 @@
   large it is. An entry that's both short and badly checked is one fault in each section.
 - A square holds one Unicode letter, which may be typed whole or as a letter and its marks. Digits,
   and several letters in one square, aren't supported, and nor is a letter with a mark if Unicode
-  has no one character for the two. An invisible filler, such as U+3164, is refused, even in a
-  draft, where only `?` is an unfilled square.
+  has no one character for the two. An invisible letter, such as the filler U+3164, is never taken
+  for an unfilled square, even in a draft.
 - Answers are shown and compared in capitals, and accents count, so ÉTÉ doesn't repeat ETE. The
   capital of ß is ẞ, which fills one square.
 - `.` is refused, since some formats use it for a black square and others for an unfilled one.
