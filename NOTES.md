@@ -32,6 +32,8 @@
   tie, the one that begins first in reading order is the grid.
 - A repeated answer is one fault however often it's used, and a cut-off area is one fault however
   large it is. An entry that's both short and badly checked is one fault in each section.
+- Faulty squares and bars are listed in reading order among those of their kind. Short and badly
+  checked entries are listed across before down, and then by number.
 - A square holds one Unicode letter, which may be typed whole or as a letter and its marks. Digits,
   and several letters in one square, aren't supported, and nor is a letter with a mark if Unicode
   has no one character for the two. An invisible letter, such as the filler U+3164, is never taken

@@ -174,8 +174,10 @@ and exits with the right code. That the printed report shows them correctly is o
 - A draft has the same numbers and faults as any grid that's filled in from it, apart from repeated
   answers.
 - A file that's unreadable or refused exits with 2. Any other is audited by the options that were
-  read, and exits with 0 or 1 by its faults, or with 3 if writing the report fails.
-- Reading a grid and auditing it never panic, though they could run out of memory.
+  read, and exits with 0 or 1 by its faults, or with 3 if writing the report fails. A closed pipe
+  ends the run before that.
+- Reading a grid and auditing it never panic, though they could run out of memory. Reading always
+  ends.
 
 None of this relies on the program checking its own answer as it runs. The terms of the proofs are
 defined in src/notation.stet, src/terms.stet and src/style_terms.stet.
@@ -188,9 +190,10 @@ program joins a few letters itself, and that's proved to lose, add, change or mo
 - The text of the report and the drawing is compared with an independent model's, on generated grids
   and drafts of up to 21 by 21. That covers the places, partners and counts that it gives, which
   sections it has, and that writing it never panics.
-- Tests on all of Unicode check that each letter is joined and fills one square, that none is read
-  as `?`, that each but İ reads the same in either case, and that each stray character is refused.
-  Generated grids check that both forms of a Hebrew letter get the same report.
+- Tests on all of Unicode check that each letter, but for the sixteen that are refused, fills one
+  square whether it's typed whole or in parts. They also check that none is read as `?`, that each
+  but İ reads the same in either case, and that each stray character is refused.
+- Generated grids check that both forms of a Hebrew letter get the same report.
 - Examples check the wording of refusals, reading and refusing the options, and opening the file.
 - That the audit always ends isn't proved. A script runs grids of a million squares.
 
